@@ -1,0 +1,104 @@
+// A waulking, one beat at a time. Nothing here knows how long a beat lasts.
+import ./cloth { Cloth, Force, Place, is_nowhere_longer, section_count }
+import ./leader { Lines, Verse }
+import ./neighbors { Neighbor }
+import ./tone { Tone, tone_of }
+
+// What the player does with a beat.
+pub table Stroke | force: Force {
+  miss           | 0
+  tap            | 1
+  lean           | 10
+}
+
+pub data Thump { place: Place, force: Force, tone: Tone }
+
+pub fn thump_on(cloth: Cloth, place: Place, force: Force) -> Thump {
+  claim result.place == place and sounds_like(result, cloth)
+
+  Thump { place, force, tone: tone_of(cloth.length_at(place)) }
+}
+
+pub spec fn sounds_like(thump: Thump, cloth: Cloth) -> Bool {
+  thump.tone == tone_of(cloth.lengths[cloth.section_at(thump.place)])
+}
+
+// `verse` is none once the song is over, and `sung` has the length of each verse that has ended.
+pub type Waulking {
+  pub readonly cloth: Cloth,
+  pub readonly verse: Verse?,
+  pub readonly sung: List<Lines> = [],
+  pub readonly strokes: List<Stroke> = [],
+  seed: u32,
+}
+  // The song never stops while the cloth is more than 5 cm too long.
+  claim @verse is not none or leader.shrinking_needed(@cloth) <= 50
+  // The cloth has moved one section for each beat that the player kept, and at no other time.
+  claim @cloth.passes == @strokes.count(stroke => stroke != :miss)
+
+pub fn Waulking.new(lengths: [cloth.Length; section_count], seed: u32) -> Waulking {
+  woven = Cloth(lengths)
+  Waulking { cloth: woven, verse: leader.next_verse(woven), seed }
+}
+
+// The thumps that the neighbors give on this beat. One who's dreaming gives none.
+pub fn Waulking.neighbors_thumps(self) -> List<Thump> {
+  claim every thump in result { thump.place != 0 and sounds_like(thump, @cloth) }
+
+  verse = @verse else return []
+  luck = (Int(@seed) << 20) + @strokes.size
+  var thumps = List<Thump>()
+  for neighbor in Neighbor.all {
+    force = neighbor.force(verse, @cloth.section_at(neighbor.place), luck)
+    if force > 0 { thumps.push(thump_on(@cloth, neighbor.place, force)) }
+  }
+
+  thumps
+}
+
+// The cloth once everyone has struck it on this beat, before it's passed.
+pub fn Waulking.struck_cloth(self, stroke: Stroke) -> Cloth {
+  claim result.passes == @cloth.passes and is_nowhere_longer(result, @cloth)
+
+  var struck = @cloth
+  for thump in @neighbors_thumps() {
+    invariant struck.passes == @cloth.passes and is_nowhere_longer(struck, @cloth)
+
+    struck.strike(thump.place, thump.force)
+  }
+
+  struck.strike(0, stroke.force)
+  struck
+}
+
+// Everyone strikes, and the cloth is passed unless the player has missed. The song goes on either
+// way.
+pub fn Waulking.play_beat(edit self, stroke: Stroke) {
+  claim is_nowhere_longer(@cloth, old @cloth)
+  claim if old @verse is none { identical(self, old self) }
+  claim if old @verse is not none {
+    @cloth.passes == old @cloth.passes + (if stroke == :miss { 0 } else { 1 })
+  }
+
+  // A verse keeps its length to its end, and the next one is picked from the cloth as it is then.
+  claim if old @verse is some(verse) {
+    @verse?.lines
+      == if verse.is_on_last_beat() {
+        leader.lines_for(leader.shrinking_needed(@cloth))
+      } else {
+        some(verse.lines)
+      }
+  }
+
+  verse = @verse else return
+  var worked = @struck_cloth(stroke)
+  if stroke != :miss { worked.pass() }
+  @cloth = worked
+  @strokes.push(stroke)
+  if verse.is_on_last_beat() {
+    @sung.push(verse.lines)
+    @verse = leader.next_verse(@cloth)
+  } else {
+    @verse = Verse { ..verse, beat: verse.beat + 1 }
+  }
+}

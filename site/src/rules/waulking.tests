@@ -1,0 +1,47 @@
+fn level(length: cloth.Length) -> Waulking { Waulking([length; 12], 7) }
+
+test "a tap and a lean both pass the cloth, and a lean works the section ten times as hard" {
+  (stroke, length) = each((Stroke.tap, 699), (Stroke.lean, 690))
+  var waulking = level(700)
+  waulking.play_beat(stroke)
+  expect waulking.cloth.section_at(0) == 1
+  expect waulking.cloth.lengths[0] == length
+}
+
+test "while the player misses, the neighbors pound the same sections" {
+  var waulking = level(700)
+  for _ in 0..4 { waulking.play_beat(:miss) }
+  lengths = waulking.cloth.lengths
+  expect waulking.cloth.passes == 0
+
+  // These are in front of Kirsty, Seonag, Mòrag and Peigi.
+  expect [lengths[2], lengths[4], lengths[6], lengths[10]] == [696, 687, 693, 693]
+  expect [0, 1, 3, 5, 7, 9, 11].all(section => lengths[section] == 700)
+}
+
+test "each neighbor's thump has the tone of the section in front of her" {
+  var waulking = Waulking([700, 700, 700, 700, 700, 700, 700, 560, 700, 700, 700, 700], 7)
+  waulking.play_beat(:tap)
+  for thump in waulking.neighbors_thumps() {
+    expect thump.tone.cents == if thump.place == Neighbor.morag.place { 320 } else { 2560 }
+  }
+}
+
+test "harder work gets a shorter second verse" {
+  (stroke, lines) = each((Stroke.tap, 7), (Stroke.lean, 5))
+  var waulking = level(700)
+  for _ in 0..32 { waulking.play_beat(stroke) }
+  expect waulking.sung == [8]
+  expect waulking.verse == Verse { lines }
+}
+
+test "however it's been played, keeping time brings the song to an end" (
+  strokes: List<Stroke>,
+  seed: u32,
+) {
+  var waulking = Waulking([760; 12], seed)
+  for stroke in strokes { waulking.play_beat(stroke) }
+  for _ in 0..300 { waulking.play_beat(:tap) }
+  expect waulking.verse is none
+  expect waulking.sung == waulking.sung.sorted().reversed()
+}
