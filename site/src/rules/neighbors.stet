@@ -12,7 +12,7 @@ pub table Neighbor | called: Str | place: Place | habit: Str {
 }
 
 pub const light_force: Force = 1
-pub const heavy_force: Force = 4
+pub const heavy_force: Force = 3
 
 // The seam joins the last section to the first.
 fn is_beside_seam(section: Section) -> Bool { section is 0 | 11 }

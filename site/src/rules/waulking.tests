@@ -15,7 +15,7 @@ test "while the player misses, the neighbors pound the same sections" {
   expect waulking.cloth.passes == 0
 
   // These are in front of Kirsty, Seonag, Mòrag and Peigi.
-  expect [lengths[2], lengths[4], lengths[6], lengths[10]] == [696, 687, 693, 693]
+  expect [lengths[2], lengths[4], lengths[6], lengths[10]] == [696, 690, 694, 694]
   expect [0, 1, 3, 5, 7, 9, 11].all(section => lengths[section] == 700)
 }
 
