@@ -1,0 +1,4 @@
+.table-shadow { fill: rgb(0 0 0 / 0.35); }
+.table { stroke: #6b5036; stroke-width: 5; }
+.joint { stroke: rgb(16 8 2 / 0.3); stroke-width: 2.5; }
+.grain { fill: none; stroke: rgb(16 8 2 / 0.1); stroke-width: 1.5; }

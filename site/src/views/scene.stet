@@ -1,0 +1,41 @@
+// The room, seen from the rafters.
+import ../rules/session { Session }
+import ./cloth_loop { ClothLoop }
+import ./weave
+
+const table_radius = 326.0
+
+pub view Scene(session: Session) {
+  live lengths = session.cloth().lengths.map(length => F64(length))
+
+  <svg
+    class="scene"
+    viewBox="-410 -440 820 880"
+    role="img"
+    aria-label="A loop of tweed on a round table"
+  >
+    <defs>
+      <weave.Patterns/>
+    </defs>
+    <Table/>
+    <ClothLoop lengths={@lengths} tweed={session.tweed} passes={0.0}/>
+  </svg>
+}
+
+view Table() {
+  <radialGradient id="lamplit-wood">
+    <stop offset="0" stop-color="#5d4630"/>
+    <stop offset="1" stop-color="#3a2a1c"/>
+  </radialGradient>
+  <circle class="table-shadow" cy="8" r={table_radius + 10.0}/>
+  <circle class="table" r={table_radius} fill="url(#lamplit-wood)"/>
+  for line in -17..=17 {
+    x = F64(line) * 18.0 + 9.0
+    y = (table_radius * table_radius - x * x).sqrt()
+    if line % 5 == 0 {
+      <path class="joint" d="M{x} {-y}V{y}"/>
+    } else {
+      <path class="grain" d="M{x} {-y}Q{x + 14.0 * x.sin()} {-y / 2.0} {x} 0T{x} {y}"/>
+    }
+  }
+}
