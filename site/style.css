@@ -30,6 +30,7 @@ main > header { grid-area: title; }
 h1 { margin: 0; font: italic 500 1.75rem/1.05 var(--font-heading); }
 h2 { margin: 0; font: 500 1.6rem/1.15 var(--font-heading); }
 .panel { grid-area: panel; display: flex; flex-direction: column; gap: 1rem; }
+.panel button.primary { min-height: 2.75rem; font-size: 1rem; }
 .panel p { margin: 0; }
 .stage { grid-area: stage; margin-inline: -0.75rem; user-select: none; -webkit-user-select: none; }
 .stage svg { display: block; width: 100%; max-height: 56dvh; }

@@ -1,10 +1,30 @@
 // Thumping the Tweed, a game of keeping time with a waulking song.
-import ./rules/session { Session }
+import ./game
 import ./views/scene { Scene }
+import ./views/song_panel { SongPanel }
+import ./views/thump_area { ThumpArea }
+import ./views/welcome { Welcome }
 
 view Page() {
-  <main class="dark">
+  <main class="dark" on.keydown={key_down(event)} on.keyup={key_up(event)}>
     <header><h1>"Thumping the Tweed"</h1></header>
-    <div class="stage"><Scene session={Session(:crotal, 1)}/></div>
+    <div class="stage"><ThumpArea><Scene session={game.now}/></ThumpArea></div>
+    match game.phase {
+      :welcome => <Welcome/>
+      :playing | :paused | :measured => <SongPanel/>
+    }
   </main>
+}
+
+// During the song, Space thumps even if another button has the focus.
+fn key_down(event: KeyEvent) {
+  if event.key == "Escape" { game.pause() }
+  if event.key != " " { return }
+  if game.phase == :playing or event.repeat { event.prevent_default() }
+  if not event.repeat { game.press(:key(event.key), event.time_stamp) }
+}
+
+fn key_up(event: KeyEvent) {
+  if event.key == " " and game.phase == :playing { event.prevent_default() }
+  game.release(:key(event.key), event.time_stamp)
 }

@@ -1,8 +1,89 @@
-import test_tabs { css, open_tab }
+import test_tabs { css, open_tab, wait }
+import ./helpers { open_at_first_beat, thump, turn, wait_for_count }
 
 with test_tabs
 
 test "the cloth lies on the table with its sections in order" {
   tab = open_tab("/")
-  expect tab.texts(css(".piece text")).join(" ") == "1 2 3 4 5 6 7 8 9 10 11 12"
+  expect tab.texts(css(".tag")).join(" ") == "1 2 3 4 5 6 7 8 9 10 11 12"
+}
+
+test "a tap and a lean each pass the cloth by one section, and a missed beat doesn't" {
+  tab = open_at_first_beat()
+  thump(tab, 80ms)
+  expect tab.is_visible("Tapped")
+  thump(tab, 400ms)
+  expect tab.is_visible("Leaned")
+  wait(880ms)
+  expect tab.is_visible("Thump on the beat")
+  expect turn(tab) == "rotate(60)"
+}
+
+test "a press that's off the beat says so, and passes nothing" {
+  (delay, words) = each((300ms, "Too late"), (550ms, "Too early"))
+  tab = open_at_first_beat()
+  wait(delay)
+  tab.press("space")
+  expect tab.is_visible(words)
+  wait(880ms)
+  expect turn(tab) == "rotate(0)"
+}
+
+test "a key that repeats keeps only one beat" {
+  tab = open_at_first_beat()
+  tab.key_down("space")
+  for _ in 0..3 {
+    wait(880ms)
+    tab.key_repeat("space")
+  }
+
+  expect turn(tab) == "rotate(30)"
+}
+
+test "a second finger doesn't cut a lean short" {
+  tab = open_at_first_beat()
+  tab.finger_down(css(".scene"), 0.0, 0.0)
+  tab.finger_down("Thump", 30.0, 30.0, finger: 2)
+  tab.finger_up(finger: 2)
+  wait(400ms)
+  expect tab.is_visible("Leaned")
+}
+
+test "a touch that's interrupted is a tap" {
+  tab = open_at_first_beat()
+  tab.finger_down("Thump", 30.0, 30.0)
+  tab.cancel_touch()
+  wait(400ms)
+  expect tab.is_visible("Tapped")
+}
+
+test "pausing in the middle of a press keeps that beat, and carrying on counts in again" {
+  tab = open_at_first_beat()
+  tab.key_down("space")
+  tab.press("escape")
+  tab.key_up("space")
+  wait(1m)
+  expect turn(tab) == "rotate(30)"
+  tab.click("Carry on")
+  expect tab.is_visible("Ready… 1")
+  wait_for_count()
+  thump(tab, 80ms)
+  expect turn(tab) == "rotate(60)"
+}
+
+test "the circle waits for a player who has stopped" {
+  tab = open_at_first_beat()
+  wait(7 * 880ms)
+  expect not tab.is_visible("The circle waits for you")
+  wait(880ms)
+  expect tab.is_visible("The circle waits for you")
+}
+
+test "leaving the tab pauses the song, and starting over brings a fresh cloth" {
+  tab = open_at_first_beat()
+  thump(tab, 80ms)
+  tab.hide()
+  tab.show()
+  tab.click("Start over")
+  expect tab.is_visible("Take your seat") and turn(tab) == "rotate(0)"
 }

@@ -20,6 +20,7 @@ pub type Timing = early | on_beat | late
 pub type Hands = raised | pressing(since: Int) | lifted(Stroke)
 
 // `counts_left` is how many beats, with this one, the leader has still to count before the singing.
+// `is_passing` says whether this beat began with a pass.
 pub type Session {
   pub readonly tweed: Tweed,
   pub readonly woven: Cloth,
@@ -27,6 +28,7 @@ pub type Session {
   pub readonly counts_left: Size = count_in_beats,
   pub readonly elapsed: Int = 0,
   pub readonly hands: Hands = :raised,
+  pub readonly is_passing: Bool = false,
 }
 
 pub fn Session.new(tweed: Tweed, seed: u32) -> Session {
@@ -95,10 +97,12 @@ pub fn Session.break_off(edit self) {
 
   if @elapsed >= landing_ms or @hands != :raised { @end_beat() }
   @elapsed = 0
+  @is_passing = false
   @counts_left = count_in_beats
 }
 
 fn Session.end_beat(edit self) {
+  @is_passing = @hands != :raised
   if @counts_left > 0 {
     @counts_left -= 1
   } else {

@@ -18,6 +18,15 @@ pub view ClothLoop(lengths: List<F64>, tweed: Tweed, passes: F64) {
       transform="rotate({section_degrees / 2.0})"
     />
   </g>
+  for section in 0..section_count {
+    degrees = ((passes - F64(section)) * section_degrees).round_to(2)
+
+    // The second turn keeps the number upright.
+    <g class="tag" transform="rotate({degrees}) translate(0 {radius}) rotate({-degrees})">
+      <circle r="14"/>
+      <text y="6">"{section + 1}"</text>
+    </g>
+  }
 }
 
 // A section is drawn as if it lay before the player, and is then turned to its place in the loop.
@@ -34,8 +43,6 @@ view Piece(lengths: List<F64>, section: Section, tweed: Tweed) {
     for across in [-0.6, 0.0, 0.58] key "{across}" {
       <path class="ridge" d={line(contour(lengths, section, across))}/>
     }
-    <circle class="tag" cy={radius} r="14"/>
-    <text y={radius + 6.0}>"{section + 1}"</text>
   </g>
 }
 

@@ -1,6 +1,7 @@
 // The room, seen from the rafters.
 import ../rules/session { Session }
 import ./cloth_loop { ClothLoop }
+import ./motion
 import ./weave
 
 const table_radius = 326.0
@@ -18,7 +19,7 @@ pub view Scene(session: Session) {
       <weave.Patterns/>
     </defs>
     <Table/>
-    <ClothLoop lengths={@lengths} tweed={session.tweed} passes={0.0}/>
+    <ClothLoop lengths={@lengths} tweed={session.tweed} passes={motion.travel(session)}/>
   </svg>
 }
 

@@ -8,7 +8,7 @@ pub fn slackness(length: F64) -> F64 {
 }
 
 table hue_and_saturation(tweed: Tweed) -> (Int, Int) {
-  :crotal  => (20, 58)
+  :crotal  => (22, 56)
   :heather => (305, 24)
   :minch   => (188, 38)
 }
@@ -36,7 +36,7 @@ pub view Swatch(outline: Str, tweed: Tweed, length: F64) {
   <path
     class="dye"
     d={outline}
-    fill="hsl({hue} {saturation}% {(15.0 + 50.0 * slack).round_to(1)}%)"
+    fill="hsl({hue} {saturation}% {(13.0 + 42.0 * slack).round_to(1)}%)"
   />
   <path d={outline} fill="url(#herringbone)" opacity={0.2 + 0.8 * slack}/>
   <path d={outline} fill="url(#flecks)"/>

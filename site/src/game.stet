@@ -1,0 +1,94 @@
+// The page's state, and the clock that drives it.
+import ./rules/session { Session, Timing }
+
+pub type Phase = welcome | playing | paused | measured
+
+// Something that the player can press with.
+pub type Input = key(Text) | pointer(Int)
+
+// The circle stops to wait for a player who has pressed nothing for this many beats.
+const patience = 8
+
+pub var phase = Phase.welcome
+pub var now = Session(:crotal, new_seed())
+
+// How the latest press was timed, until a beat goes by without one.
+pub var timing: Timing? = none
+
+// What the player last kept a beat with. Letting go of anything else doesn't end a lean.
+var holder: Input? = none
+
+// The frame time that the session has been brought up to.
+var clock: F64? = none
+
+// How many beats have been sung since the player last pressed anything.
+var idle_beats = 0
+
+fn new_seed() -> u32 { u32(Random.below(1 << 32)) }
+
+pub fn play() {
+  @clock = none
+  @timing = none
+  @idle_beats = 0
+  @phase = :playing
+}
+
+pub fn pause() {
+  if @phase != :playing { return }
+  @now.break_off()
+  @phase = if @now.is_over() { :measured } else { :paused }
+}
+
+pub fn start_over() {
+  @now = Session(@now.tweed, new_seed())
+  @phase = :welcome
+}
+
+pub fn press(input: Input, time: F64) {
+  catch_up(time)
+  if @phase != :playing { return }
+  @idle_beats = 0
+  judged = @now.press() else return
+  @timing = judged
+  if judged == :on_beat { @holder = input }
+}
+
+pub fn release(input: Input, time: F64) {
+  if @holder != input { return }
+  catch_up(time)
+  @now.release()
+}
+
+// Presses call this as well as frames, so that a slow screen doesn't make a player late.
+fn catch_up(time: F64) {
+  if @phase != :playing { return }
+  since = @clock else time
+  ms = (time - since).to_int_clamped(0, 1000)
+  @clock = max(since + F64(ms), time - 1.0)
+  was_singing = @now.is_singing()
+  if @now.advance(ms) and was_singing { notice_idleness() }
+}
+
+fn notice_idleness() {
+  if @idle_beats > 0 { @timing = none }
+  @idle_beats += 1
+  if @idle_beats >= patience { pause() }
+}
+
+task keep_time {
+  run while @phase == :playing
+
+  while not @now.is_over() { catch_up(await Window.next_frame()) }
+
+  // This gives the player time to stop tapping, before there are buttons to hit by mistake.
+  await sleep(2500ms)
+  @phase = :measured
+}
+
+// A window in the background isn't told when a key is let go, and may get no frames.
+task pause_when_away {
+  run while @phase == :playing
+
+  await Window.wait_for(["blur", "visibilitychange"])
+  pause()
+}

@@ -1,0 +1,24 @@
+.progress { display: grid; align-content: start; gap: 0.5rem; min-height: 5rem; }
+.needed, small { color: var(--faded); font-variant-numeric: tabular-nums; }
+.lines { display: grid; grid-template-columns: repeat(8, 1fr); gap: 0.3rem; }
+.lines span { height: 0.4rem; border-radius: 1rem; background: var(--line); }
+.lines .sung { background: var(--faded); }
+.lines .current { background: var(--gorse); }
+
+.pad {
+  display: flex;
+  flex-direction: column;
+  align-items: center;
+  justify-content: center;
+  gap: 0.5rem;
+  width: 100%;
+  height: 8rem;
+  border: 2px dashed var(--line);
+  border-radius: 1rem;
+  background: rgb(0 0 0 / 0.2);
+  transition: background 80ms;
+}
+
+.pad strong { font: 500 1.6rem var(--font-heading); }
+.pad.tapped { background: rgb(242 230 207 / 0.1); }
+.pad.leaned { background: rgb(240 189 85 / 0.25); border-color: var(--gorse); }

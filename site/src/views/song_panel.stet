@@ -1,0 +1,80 @@
+// What's beside the table while the song is going.
+import icons { Icon }
+import ../game
+import ../rules/leader
+import ../rules/session { Session, Timing, count_in_beats }
+import ./thump_area { ThumpArea }
+
+pub view SongPanel() {
+  <section class="panel">
+    <Progress/>
+    if game.phase == :paused { <Waiting/> } else { <Pad/> }
+  </section>
+}
+
+view Progress() {
+  live waulking = game.now.waulking
+  live needed_cm = leader.shrinking_needed(@waulking.cloth).ceil_div(10)
+
+  <div class="progress">
+    if @waulking.verse is some(verse) {
+      <div class="row">
+        <h2 aria-live="polite">"Verse {@waulking.sung.size + 1}: {verse.lines} lines"</h2>
+        <button class="ghost small end" disabled={game.phase == :paused} on.click={game.pause()}>
+          <Icon name={icons.pause}/>"Pause"
+        </button>
+      </div>
+      <div class="lines" aria-hidden="true">
+        for line in 0..verse.lines {
+          <span class.sung={line < verse.line()} class.current={line == verse.line()}></span>
+        }
+      </div>
+      <p class="needed">
+        if @needed_cm > 0 { "{@needed_cm} cm still to shrink" } else { "It's short enough now" }
+      </p>
+    } else {
+      <h2>"That'll do."</h2>
+      <p class="needed">"Mòrag is unpicking the seam."</p>
+    }
+  </div>
+}
+
+view Pad() {
+  live stroke = game.now.stroke()
+
+  <ThumpArea>
+    <button
+      class="plain pad"
+      class.tapped={@stroke == :tap}
+      class.leaned={@stroke == :lean}
+      aria-label="Thump"
+      autofocus
+      on.keydown.enter={if not event.repeat { game.press(:key(event.key), event.time_stamp) }}
+    >
+      <strong>{prompt(game.now, game.timing)}</strong>
+      <small>"Tap to pass, hold to lean"</small>
+    </button>
+  </ThumpArea>
+}
+
+fn prompt(now: Session, timing: Timing?) -> Text {
+  if now.is_over() { return "Hands off" }
+  if now.counts_left > 0 { return "Ready… {count_in_beats + 1 - now.counts_left}" }
+  stroke = if now.hands == :raised { now.waulking.strokes.last() } else { some(now.stroke()) }
+  match timing {
+    none => "Thump on the beat"
+    some(:early) => "Too early"
+    some(:late) => "Too late"
+    some(:on_beat) => if stroke == :lean { "Leaned" } else { "Tapped" }
+  }
+}
+
+view Waiting() {
+  <div class="pad">
+    <strong>"The circle waits for you"</strong>
+    <div class="row">
+      <button class="primary" autofocus on.click={game.play()}>"Carry on"</button>
+      <button on.click={game.start_over()}>"Start over"</button>
+    </div>
+  </div>
+}

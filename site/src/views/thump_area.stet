@@ -1,0 +1,16 @@
+import ../game
+
+// A part of the page that can be thumped with a mouse or a finger.
+pub view ThumpArea(children: view()) {
+  // The empty `on.pointermove` makes this hear a release that happens outside it.
+  <div
+    class.armed={game.phase == :playing}
+    on.pointerdown={if event.button == 0 { game.press(:pointer(event.id), event.time_stamp) }}
+    on.pointermove={}
+    on.pointerup={game.release(:pointer(event.id), event.time_stamp)}
+    on.pointercancel={game.release(:pointer(event.id), event.time_stamp)}
+    on.contextmenu={if game.phase == :playing { event.prevent_default() }}
+  >
+    children()
+  </div>
+}
