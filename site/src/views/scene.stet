@@ -2,6 +2,7 @@
 import ../rules/session { Session }
 import ./cloth_loop { ClothLoop }
 import ./motion
+import ./people { People }
 import ./weave
 
 const table_radius = 326.0
@@ -20,7 +21,15 @@ pub view Scene(session: Session) {
     </defs>
     <Table/>
     <ClothLoop lengths={@lengths} tweed={session.tweed} passes={motion.travel(session)}/>
+    <People now={session}/>
+    if not session.is_over() { <Cue beats={motion.until_landing(session)}/> }
   </svg>
+}
+
+// A ring that closes on the player's section just as the beat lands.
+view Cue(beats: F64) {
+  <circle class="cue" cy={cloth_loop.radius} r="19"/>
+  <circle class="cue closing" cy={cloth_loop.radius} r={19.0 + 60.0 * beats} opacity={1.0 - beats}/>
 }
 
 view Table() {
