@@ -1,0 +1,18 @@
+import ./listening { brightness, heard_hertz, is_clean }
+
+test "every lean's worth of tightening makes a thump duller, lower and shorter" {
+  length = 550 + 10 * each(0..22)
+  (slacker, tighter) = (thump(tone.tone_of(length)), thump(tone.tone_of(length - 10)))
+  expect brightness(tighter) < brightness(slacker)
+  expect heard_hertz(tighter) < 0.95 * heard_hertz(slacker)
+  expect tighter.size < slacker.size
+}
+
+test "a finished section sounds a D" {
+  expect 145.0 < heard_hertz(thump(tone.tone_of(600))) < 149.0
+}
+
+test "no sound clicks or clips" {
+  struck = tone.tone_of(each(540, 650, 760))
+  expect is_clean(thump(struck)) and is_clean(squeeze(struck)) and is_clean(knock())
+}
