@@ -1,9 +1,12 @@
 // Thumping the Tweed, a game of keeping time with a waulking song.
 import ./game
+import ./music/speaker { BrowserSpeaker, Speaker }
 import ./views/scene { Scene }
 import ./views/song_panel { SongPanel }
 import ./views/thump_area { ThumpArea }
 import ./views/welcome { Welcome }
+
+with Speaker = BrowserSpeaker {}
 
 view Page() {
   <main class="dark" on.keydown={key_down(event)} on.keyup={key_up(event)}>

@@ -1,7 +1,7 @@
 import test_tabs { css, open_tab, wait }
-import ./helpers { open_at_first_beat, thump, turn, wait_for_count }
+import ./helpers { SilentSpeaker, open_at_first_beat, thump, turn, wait_for_count }
 
-with test_tabs
+with test_tabs, Speaker = SilentSpeaker {}
 
 test "the cloth lies on the table with its sections in order" {
   tab = open_tab("/")

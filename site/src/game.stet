@@ -1,4 +1,6 @@
 // The page's state, and the clock that drives it.
+import ./music/score { Cue }
+import ./music/speaker { Speaker }
 import ./rules/session { Session, Timing }
 
 pub type Phase = welcome | playing | paused | measured
@@ -31,11 +33,14 @@ pub fn play() {
   @timing = none
   @idle_beats = 0
   @phase = :playing
+  Speaker.hush()
+  Speaker.play(score.beat_cues(@now))
 }
 
 pub fn pause() {
   if @phase != :playing { return }
   @now.break_off()
+  Speaker.hush()
   @phase = if @now.is_over() { :measured } else { :paused }
 }
 
@@ -48,6 +53,7 @@ pub fn press(input: Input, time: F64) {
   catch_up(time)
   if @phase != :playing { return }
   @idle_beats = 0
+  Speaker.play([Cue { sound: :thump(score.players_thump(@now)) }])
   judged = @now.press() else return
   @timing = judged
   if judged == :on_beat { @holder = input }
@@ -61,12 +67,21 @@ pub fn release(input: Input, time: F64) {
 
 // Presses call this as well as frames, so that a slow screen doesn't make a player late.
 fn catch_up(time: F64) {
-  if @phase != :playing { return }
+  if @phase != :playing or @now.is_over() { return }
   since = @clock else time
   ms = (time - since).to_int_clamped(0, 1000)
   @clock = max(since + F64(ms), time - 1.0)
-  was_singing = @now.is_singing()
-  if @now.advance(ms) and was_singing { notice_idleness() }
+  advance(ms)
+}
+
+fn advance(ms: Size) {
+  (was_singing, was_leaning) = (@now.is_singing(), @now.stroke() == :lean)
+  if @now.advance(ms) {
+    Speaker.play(score.beat_cues(@now))
+    if was_singing { notice_idleness() }
+  } else if @now.stroke() == :lean and not was_leaning {
+    Speaker.play([Cue { sound: :squeeze(score.players_thump(@now)) }])
+  }
 }
 
 fn notice_idleness() {

@@ -1,5 +1,14 @@
 // Steps that the page tests share. They're for Crotal's first verse, whose beats last 880 ms.
 import test_tabs { BrowserTab, css, open_tab, wait }
+import ./music/score { Cue }
+import ./music/speaker { Speaker }
+
+pub data SilentSpeaker {}
+
+pub SilentSpeaker is Speaker {
+  fn play(self, _cues: List<Cue>) {}
+  fn hush(self) {}
+}
 
 // Waits out the leader's count, until the next beat lands.
 pub fn wait_for_count() { wait(4 * 880ms + 240ms) }

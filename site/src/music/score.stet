@@ -1,0 +1,91 @@
+// What's heard on each beat, and when.
+import ../rules/cloth { Place }
+import ../rules/leader { Verse, beats_in_line }
+import ../rules/neighbors { Neighbor }
+import ../rules/session { Session, count_in_beats, landing_ms }
+import ../rules/waulking { Stroke, Thump, sounds_like, thump_on }
+import ./tune { Vocable, pitch_of, ticks_in_beat }
+
+pub data Voice { singer: Neighbor, vocable: Vocable, pitch: Int, ms: Int }
+pub type Sound = thump(Thump) | squeeze(Thump) | voice(Voice) | knock
+
+// A sound that's to be heard `delay_ms` from now.
+pub data Cue { sound: Sound, delay_ms: Int = 0 }
+
+// All that the neighbors do in a beat. It's asked for as the beat begins, a little before it lands.
+pub fn beat_cues(now: Session) -> List<Cue> {
+  claim every cue in result {
+    if cue.sound is :thump(thump) { sounds_like(thump, now.waulking.cloth) }
+  }
+
+  landing = landing_ms - now.elapsed
+  var cues =
+    voices(now).map(((voice, after)) => Cue { sound: :voice(voice), delay_ms: landing + after })
+  if now.is_singing() {
+    for thump in now.waulking.neighbors_thumps() {
+      cues.push(Cue { sound: :thump(thump), delay_ms: landing + raggedness(thump.place) })
+    }
+  } else if not now.is_over() {
+    cues.push(Cue { sound: :knock, delay_ms: landing })
+  }
+
+  cues
+}
+
+pub fn players_thump(now: Session) -> Thump {
+  claim result.place == 0 and sounds_like(result, now.waulking.cloth)
+
+  thump_on(now.waulking.cloth, 0, Stroke.tap.force)
+}
+
+// Nobody is exactly with the leader, and those who sit farther from her are later.
+fn raggedness(place: Place) -> Int { 4 * (place - Neighbor.morag.place).abs() }
+
+// The notes that start in this beat, each with how long after the landing it does.
+fn voices(now: Session) -> List<(Voice, Int)> {
+  verse = now.waulking.verse else return chord(now, :ho, Neighbor.all)
+  if now.counts_left == 0 { return melody(now, verse) + drone(now, verse) }
+
+  // The leader gives the keynote as she counts.
+  if now.counts_left == count_in_beats { chord(now, :mm, [:morag]) } else { [] }
+}
+
+fn melody(now: Session, verse: Verse) -> List<(Voice, Int)> {
+  line = tune.line_of(verse)
+  tick_ms = now.beat_ms() / ticks_in_beat
+  var sung = List<(Voice, Int)>()
+  for note in line.notes.filter(it => it.is_in_beat(verse)) {
+    for singer in Neighbor.all.filter(it => line.is_refrain or it == :morag) {
+      // A singer starts early, so that it's her vowel that falls on the beat, and runs each note
+      // into the next.
+      start = note.start % ticks_in_beat * tick_ms - 40 + raggedness(singer.place)
+      pitch = pitch_of(note.step, now.tweed)
+      sung.push(
+        (Voice { singer, vocable: note.vocable, pitch, ms: note.ticks * tick_ms + 60 }, start)
+      )
+    }
+  }
+
+  sung
+}
+
+// Two of the others hum under the leader's lines.
+fn drone(now: Session, verse: Verse) -> List<(Voice, Int)> {
+  if verse.beat % beats_in_line != 0 or tune.line_of(verse).is_refrain { return [] }
+  chord(now, :mm, [:peigi, :kirsty])
+}
+
+table step_in_chord(singer: Neighbor) -> Int {
+  :kirsty => -5
+  :peigi  => -2
+  :morag  => 0
+  :seonag => 3
+  :effie  => 5
+}
+
+fn chord(now: Session, vocable: Vocable, singers: [Neighbor]) -> List<(Voice, Int)> {
+  singers.map(singer => {
+    pitch = pitch_of(step_in_chord(singer), now.tweed)
+    (Voice { singer, vocable, pitch, ms: beats_in_line * now.beat_ms() }, 0)
+  })
+}

@@ -1,0 +1,102 @@
+// Where the sound leaves the program. It's a port so that tests can listen in.
+import browser
+import random
+import ./mix
+import ./score { Cue }
+import ./signal
+
+pub port Speaker {
+  play(cues: List<Cue>)
+
+  // Silences what's playing, and what's waiting to be played.
+  hush()
+}
+
+pub data BrowserSpeaker {}
+
+pub BrowserSpeaker is Speaker {
+  fn play(self, cues: List<Cue>) { play_cues(cues) }
+  fn hush(self) { fade_out() }
+}
+
+data Room { context: AudioContext, input: AudioNode }
+
+// A browser allows sound only after a click or a key press, so this is made for the first sound.
+var room: Room? = none
+
+// Every sound since the last hush goes through this.
+var fader: GainNode? = none
+
+fn play_cues(cues: [Cue]) {
+  if @room is none and window.supports("AudioContext") { @room = new_room() }
+  Room { context, input } = @room else return
+  wake(context)
+  output = @fader else GainNode(context)
+  output.connect(input)
+  @fader = output
+
+  // Sounds are sent early by as long as the device takes to play them.
+  now = context.current_time - latency(context)
+  for cue in cues {
+    start(context, mix.clip_of(cue.sound), output, max(0.0, now + F64(cue.delay_ms) / 1000.0))
+  }
+}
+
+// Older versions of Safari don't report this.
+fn latency(context: AudioContext) -> F64 {
+  if context.supports("outputLatency") { context.output_latency } else { 0.0 }
+}
+
+// A phone suspends a page's sound during a call, and doesn't always bring it back.
+action wake(context: AudioContext) {
+  restart if running
+
+  await context.resume() catch _ {}
+}
+
+fn start(context: AudioContext, clip: mix.Clip, output: AudioNode, time: F64) {
+  buffer = AudioBuffer(length: clip.samples.size, sample_rate: signal.sample_rate)
+  buffer.copy_to_channel(clip.samples, 0)
+  source = AudioBufferSourceNode(context, buffer: buffer)
+  volume = GainNode(context, gain: clip.gain)
+  panner = StereoPannerNode(context, pan: clip.pan)
+  source.connect(volume)
+  volume.connect(panner)
+  panner.connect(output)
+  source.start(time)
+}
+
+fn fade_out() {
+  old_fader = @fader.take() else return
+  old_fader.gain.set_target_at_time(0.0, old_fader.context.current_time, 0.02)
+}
+
+fn new_room() -> Room {
+  context = AudioContext(latency_hint: :interactive)
+
+  // This takes off the fizz that the browser adds as it raises the sample rate.
+  input = BiquadFilterNode(context, type: :lowpass, frequency: 7000)
+  walls = ConvolverNode(context, buffer: echo(context.sample_rate))
+  echo_volume = GainNode(context, gain: 0.4)
+  limiter = DynamicsCompressorNode(context, threshold: -6, knee: 6, ratio: 12, attack: 0.002)
+  input.connect(limiter)
+  input.connect(walls)
+  walls.connect(echo_volume)
+  echo_volume.connect(limiter)
+  limiter.connect(context.destination)
+  Room { context, input }
+}
+
+// The echo of a small stone room, which is noise that dies away.
+fn echo(rate: F64) -> AudioBuffer {
+  length = (0.8 * rate).to_int_clamped(1, 1 << 20)
+  buffer = AudioBuffer(length: length, number_of_channels: 2, sample_rate: rate)
+  var dice = random.new(1)
+  for channel in 0..2 {
+    samples =
+      List.filled_by(length, at => F32((dice.float() - 0.5) * (-8.0 * F64(at) / rate).exp()))
+    buffer.copy_to_channel(samples, channel)
+  }
+
+  buffer
+}
