@@ -8,7 +8,7 @@
   --wool: #f2e6cf;
   --faded: #bfae95;
   --gorse: #f0bd55;
-  --rowan: #f29078;
+  --sea: #a9ccd4;
   --line: rgb(242 230 207 / 0.18);
 }
 

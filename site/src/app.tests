@@ -87,3 +87,18 @@ test "leaving the tab pauses the song, and starting over brings a fresh cloth" {
   tab.click("Start over")
   expect tab.is_visible("Take your seat") and turn(tab) == "rotate(0)"
 }
+
+test "the syllables follow the song" {
+  tab = open_at_first_beat()
+  expect tab.texts(css(".syllables small, .syllables .current")) == ["Mòrag", "hì", "ri"]
+  wait(5 * 880ms)
+  expect tab.texts(css(".syllables small, .syllables .current")) == ["Everyone", "bhó", "ro"]
+}
+
+test "the chalk picks out the section that's in the player's hands" {
+  tab = open_at_first_beat()
+  for _ in 0..2 { thump(tab, 80ms) }
+  wait(60ms)
+  expect tab.texts(css(".gauge .in-hand")) == ["3"]
+  expect tab.texts(css(`.tag[transform^="rotate(0)"]`)) == ["3"]
+}

@@ -1,6 +1,7 @@
 // The room, seen from the rafters.
 import ../rules/session { Session }
 import ./cloth_loop { ClothLoop }
+import ./gauge { Gauge }
 import ./motion
 import ./people { People }
 import ./weave
@@ -8,7 +9,8 @@ import ./weave
 const table_radius = 326.0
 
 pub view Scene(session: Session) {
-  live lengths = session.cloth().lengths.map(length => F64(length))
+  live shown = session.cloth()
+  live lengths = @shown.lengths.map(length => F64(length))
 
   <svg
     class="scene"
@@ -20,6 +22,7 @@ pub view Scene(session: Session) {
       <weave.Patterns/>
     </defs>
     <Table/>
+    <Gauge shown={@shown}/>
     <ClothLoop lengths={@lengths} tweed={session.tweed} passes={motion.travel(session)}/>
     <People now={session}/>
     if not session.is_over() { <Cue beats={motion.until_landing(session)}/> }

@@ -22,3 +22,14 @@
 .pad strong { font: 500 1.6rem var(--font-heading); }
 .pad.tapped { background: rgb(242 230 207 / 0.1); }
 .pad.leaned { background: rgb(240 189 85 / 0.25); border-color: var(--gorse); }
+
+.syllables { display: flex; align-items: baseline; gap: 0.45rem; height: 2rem; }
+.syllables small { margin-inline-end: auto; }
+.syllables span { color: var(--faded); font: italic 1.45rem var(--font-heading); }
+
+/* A beat begins a little before it's heard, so the light waits for it. */
+.syllables span { transition: color 80ms 160ms; }
+.syllables .current { color: var(--gorse); }
+
+.habits { display: grid; gap: 0.5rem; margin: 0.75rem 0; padding: 0; list-style: none; color: var(--faded); }
+.habits em { color: var(--wool); font: italic 1.15rem var(--font-heading); }

@@ -1,14 +1,20 @@
 // What's beside the table while the song is going.
 import icons { Icon }
 import ../game
+import ../music/tune
 import ../rules/leader
+import ../rules/neighbors { Neighbor }
 import ../rules/session { Session, Timing, count_in_beats }
 import ./thump_area { ThumpArea }
 
 pub view SongPanel() {
   <section class="panel">
     <Progress/>
+    <Syllables/>
     if game.phase == :paused { <Waiting/> } else { <Pad/> }
+    <ul class="habits" aria-label="Your neighbors">
+      for neighbor in Neighbor.all { <li><em>{neighbor.called}</em>" {neighbor.habit}."</li> }
+    </ul>
   </section>
 }
 
@@ -35,6 +41,23 @@ view Progress() {
     } else {
       <h2>"That'll do."</h2>
       <p class="needed">"Mòrag is unpicking the seam."</p>
+    }
+  </div>
+}
+
+// The line that's being sung, for anyone who wants to join in.
+view Syllables() {
+  <div class="syllables">
+    if game.now.waulking.verse is some(verse) {
+      line = tune.line_of(verse)
+      <small>
+        if line.is_refrain { "Everyone" } else { "Mòrag" }
+      </small>
+      for note in line.notes key note.start {
+        <span class.current={game.now.is_singing() and note.is_in_beat(verse)}>
+          {note.vocable.spelling}
+        </span>
+      }
     }
   </div>
 }
