@@ -1,9 +1,11 @@
 // Thumping the Tweed, a game of keeping time with a waulking song.
 import ./game
 import ./music/speaker { BrowserSpeaker, Speaker }
+import ./views/bolts { Bolts }
 import ./views/scene { Scene }
 import ./views/song_panel { SongPanel }
 import ./views/thump_area { ThumpArea }
+import ./views/verdict { Verdict }
 import ./views/welcome { Welcome }
 
 with Speaker = BrowserSpeaker {}
@@ -11,10 +13,17 @@ with Speaker = BrowserSpeaker {}
 view Page() {
   <main class="dark" on.keydown={key_down(event)} on.keyup={key_up(event)}>
     <header><h1>"Thumping the Tweed"</h1></header>
-    <div class="stage"><ThumpArea><Scene session={game.now}/></ThumpArea></div>
+    <div class="stage">
+      if game.phase == :measured {
+        <Bolts now={game.now}/>
+      } else {
+        <ThumpArea><Scene now={game.now}/></ThumpArea>
+      }
+    </div>
     match game.phase {
       :welcome => <Welcome/>
-      :playing | :paused | :measured => <SongPanel/>
+      :playing | :paused => <SongPanel/>
+      :measured => <Verdict now={game.now}/>
     }
   </main>
 }

@@ -1,21 +1,8 @@
 // What the page sounds like.
 import test_tabs { wait }
-import ./helpers { SilentSpeaker, open_at_first_beat, thump }
-import ./music/score { Sound }
+import ./helpers { SilentSpeaker, heard, open_at_first_beat, players_pitches, thump }
 
 with test_tabs, Speaker = SilentSpeaker {}
-
-fn heard() -> List<Sound> {
-  Speaker.play.calls.flat_map(call => call.args.cues.map(cue => cue.sound))
-}
-
-fn players_pitches() -> List<Int> {
-  heard().filter_map(sound => if sound is :thump(it) and it.place == 0 {
-    some(it.tone.cents)
-  } else {
-    none
-  })
-}
 
 test "every press is heard, and only a lean squeezes out water" {
   tab = open_at_first_beat()

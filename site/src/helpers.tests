@@ -1,6 +1,6 @@
-// Steps that the page tests share. They're for Crotal's first verse, whose beats last 880 ms.
+// Steps that the page tests share. They're for Crotal, whose beats last 880 ms at first.
 import test_tabs { BrowserTab, css, open_tab, wait }
-import ./music/score { Cue }
+import ./music/score { Cue, Sound }
 import ./music/speaker { Speaker }
 
 pub data SilentSpeaker {}
@@ -22,15 +22,51 @@ pub fn open_at_first_beat() -> BrowserTab {
 }
 
 // Holds Space for a while, and then waits for the next beat to land.
-pub fn thump(tab: BrowserTab, held: Duration, beat: Duration = 880ms) {
+pub fn thump(tab: BrowserTab, held: Duration) {
   tab.key_down("space")
   wait(held)
   tab.key_up("space")
-  wait(beat - held)
+  wait(880ms - held)
 }
 
 // How the cloth is turned once it has come to rest. Each section is 30 degrees.
 pub fn turn(tab: BrowserTab) -> Text? {
   wait(60ms)
   tab.attribute(css(".cloth"), "transform")
+}
+
+pub fn heard() -> List<Sound> {
+  Speaker.play.calls.flat_map(call => call.args.cues.map(cue => cue.sound))
+}
+
+pub fn players_pitches() -> List<Int> {
+  heard().filter_map(sound => if sound is :thump(it) and it.place == 0 {
+    some(it.tone.cents)
+  } else {
+    none
+  })
+}
+
+// Plays from the first beat to the measuring. `leans` is asked as each thump is heard.
+pub fn play_out(tab: BrowserTab, leans: fn() -> Bool) {
+  tab.set_frame_rate(4)
+  var beat = 880ms
+  while lines_announced(tab) is some(lines) {
+    for _ in 0..4 * lines {
+      tab.key_down("space")
+      held = if leans() { 350ms } else { 50ms }
+      wait(held)
+      tab.key_up("space")
+      wait(beat - held)
+    }
+
+    beat -= 20ms
+    wait(4 * beat)
+  }
+}
+
+// Reads a heading such as "Verse 2: 6 lines".
+fn lines_announced(tab: BrowserTab) -> Int? {
+  heading = tab.texts(css("h2")).join("")
+  (try (try heading.cut(':').1).strip_suffix(" lines")).trim().to_int()
 }

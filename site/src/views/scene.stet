@@ -8,8 +8,8 @@ import ./weave
 
 const table_radius = 326.0
 
-pub view Scene(session: Session) {
-  live shown = session.cloth()
+pub view Scene(now: Session) {
+  live shown = now.cloth()
   live lengths = @shown.lengths.map(length => F64(length))
 
   <svg
@@ -23,9 +23,9 @@ pub view Scene(session: Session) {
     </defs>
     <Table/>
     <Gauge shown={@shown}/>
-    <ClothLoop lengths={@lengths} tweed={session.tweed} passes={motion.travel(session)}/>
-    <People now={session}/>
-    if not session.is_over() { <Cue beats={motion.until_landing(session)}/> }
+    <ClothLoop lengths={@lengths} tweed={now.tweed} passes={motion.travel(now)}/>
+    <People now={now}/>
+    if not now.is_over() { <Cue beats={motion.until_landing(now)}/> }
   </svg>
 }
 

@@ -1,0 +1,20 @@
+text { fill: var(--wool); text-anchor: middle; }
+.title { font: italic 34px var(--font-heading); }
+.caption { fill: var(--faded); font-size: 22px; }
+.length { font-size: 22px; }
+.piece rect { fill: rgb(23 17 13 / 0.75); }
+.struck rect { fill: var(--gorse); }
+.struck .length, .meter { fill: var(--peat); }
+.tape { fill: #e3d2ab; }
+.tick { stroke: var(--peat); stroke-width: 1.5; }
+.meter { font-size: 18px; }
+.wanted { stroke: var(--gorse); stroke-width: 3; stroke-dasharray: 8 6; }
+
+@media (prefers-reduced-motion: no-preference) {
+  .waulked .piece { animation: unroll 90ms linear backwards; }
+}
+
+@keyframes unroll {
+  from { clip-path: inset(0 0 100%); }
+  to { clip-path: inset(0); }
+}

@@ -1,0 +1,72 @@
+// What the leader makes of the finished bolt.
+import icons { Icon }
+import ../game
+import ../rules/leader
+import ../rules/measure
+import ../rules/session { Session }
+import ../sounding
+
+pub view Verdict(now: Session) {
+  spread = measure.spread(now.cloth())
+  grade = measure.grade(spread)
+
+  <section class="panel">
+    <div>
+      <p class="stars" role="img" aria-label="{grade.stars} out of 5">
+        {"★".repeat(grade.stars)} <span>{"★".repeat(5 - grade.stars)}</span>
+      </p>
+      <h2 tabindex="-1" autofocus>"“{grade.title}.”"</h2>
+    </div>
+    <p class="spread">
+      "The slackest and tightest sections differ by "
+      <strong>"{spread} mm"</strong>
+      ". {advice(grade)}"
+    </p>
+    <Figures now={now}/>
+    <p class="muted">"An even bolt sounds one note from end to end."</p>
+    <div class="row">
+      <button on.click={sounding.sound_out(now.woven)}>
+        <Icon name={icons.volume_2}/>"Hear it before"
+      </button>
+      <button on.click={sounding.sound_out(now.cloth())}>
+        <Icon name={icons.volume_2}/>"Hear it now"
+      </button>
+    </div>
+    <button
+      class="primary"
+      on.click={
+        sounding.stop()
+        game.start_over()
+      }
+    >
+      "Waulk another"
+    </button>
+  </section>
+}
+
+fn advice(grade: measure.Grade) -> Text {
+  better = measure.Grade.all.first_where(it => it.stars == grade.stars + 1)
+  limit = better?.widest_spread else return "Mòrag has never seen better."
+  "Bring that down to {limit} for another star."
+}
+
+view Figures(now: Session) {
+  strokes = now.waulking.strokes
+
+  <dl>
+    <dt>"Off the loom"</dt>
+    <dd>{meters(now.woven.total())}</dd>
+    <dt>"Waulked"</dt>
+    <dd>"{meters(now.cloth().total())}, for a mark of {meters(leader.wanted_total)}"</dd>
+    <dt>"Beats kept"</dt>
+    <dd>"{strokes.count(it => it != :miss)} of {strokes.size}"</dd>
+    <dt>"Leans"</dt>
+    <dd>"{strokes.count(it => it == :lean)}"</dd>
+    <dt>"Lines in each verse"</dt>
+    <dd>{now.waulking.sung.map(lines => "{lines}").join(", ")}</dd>
+  </dl>
+}
+
+fn meters(millimeters: Int) -> Text { "{(F64(millimeters) / 1000.0).to_fixed(2)} m" }
+
+expect meters(7196) == "7.20 m"

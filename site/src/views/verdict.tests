@@ -1,0 +1,64 @@
+import test_tabs { BrowserTab, css, wait }
+import ../helpers { SilentSpeaker, open_at_first_beat, play_out, players_pitches }
+import ../music/speaker { Speaker }
+
+with test_tabs, Speaker = SilentSpeaker {}
+
+fn lengths(tab: BrowserTab, bolt: Str) -> List<Int> {
+  tab.texts(css(".{bolt} .length")).filter_map(text => text.to_int())
+}
+
+fn range_of(numbers: [Int]) -> Int { numbers.sorted()[11] - numbers.sorted()[0] }
+
+// Whether the latest thump was bright for its time round. The whole cloth sinks as it goes, so the
+// earlier ones count as a little lower than they were.
+fn rang_bright() -> Bool {
+  pitches = players_pitches()
+  recent = pitches[max(0, pitches.size - 12)..]
+  recent[recent.size - 1] > recent.sum() / recent.size - 70
+}
+
+test "a player who goes only by the sound ends up with an even bolt" {
+  set_time_limit(120s)
+  tab = open_at_first_beat()
+  var beats = 0, leans = 0
+  play_out(tab, () => {
+    is_bright = rang_bright()
+    beats += 1
+    if is_bright { leans += 1 }
+    is_bright
+  })
+
+  (woven, waulked) = (lengths(tab, "woven"), lengths(tab, "waulked"))
+  expect range_of(waulked) <= 22
+  expect tab.texts(css(".spread strong")) == ["{range_of(waulked)} mm"]
+  expect tab.texts(css(".woven .caption")) == ["sections within {range_of(woven)} mm"]
+  expect players_pitches()[0] == 16 * (woven[0] - 540)
+
+  figures = tab.texts(css("dd"))
+  expect figures[..4] == [
+    meters(woven.sum()),
+    "{meters(waulked.sum())}, for a mark of 7.20 m",
+    "{beats} of {beats}",
+    "{leans}",
+  ]
+  expect figures[4].split(',').list().filter_map(lines => lines.trim().to_int()).sum() * 4 == beats
+}
+
+test "the bolt can be heard from end to end, until another is begun" {
+  set_time_limit(120s)
+  tab = open_at_first_beat()
+  play_out(tab, () => true)
+  (woven, waulked) = (lengths(tab, "woven"), lengths(tab, "waulked"))
+  in_song = players_pitches().size
+
+  tab.click("Hear it before")
+  tab.click("Hear it now")
+  wait(4s)
+  tab.click("Hear it before")
+  tab.click("Waulk another")
+  wait(4s)
+  expected = woven[..1] + waulked + woven[..1]
+  expect players_pitches()[in_song..] == expected.map(length => 16 * (length - 540))
+  expect tab.is_visible("Take your seat")
+}
