@@ -3,6 +3,7 @@
 @palette { color: #e9b44c; gray: warm }
 
 :root {
+  --font-size: 0.95rem;
   --font-heading: "Iowan Old Style", "Palatino Linotype", Palatino, Georgia, "Liberation Serif", serif;
   --peat: #17110d;
   --wool: #f2e6cf;

@@ -17,7 +17,7 @@ view Page() {
       if game.phase == :measured {
         <Bolts now={game.now}/>
       } else {
-        <ThumpArea><Scene now={game.now}/></ThumpArea>
+        <ThumpArea><Scene now={game.now} is_by_ear={game.is_by_ear}/></ThumpArea>
       }
     </div>
     match game.phase {

@@ -2,6 +2,7 @@
 import ./music/score { Cue }
 import ./music/speaker { Speaker }
 import ./rules/session { Session, Timing }
+import ./rules/tweed { Tweed }
 
 pub type Phase = welcome | playing | paused | measured
 
@@ -13,6 +14,9 @@ const patience = 8
 
 pub var phase = Phase.welcome
 pub var now = Session(:crotal, new_seed())
+
+// Whether the differences between sections are hidden from the eye.
+pub var is_by_ear = false
 
 // How the latest press was timed, until a beat goes by without one.
 pub var timing: Timing? = none
@@ -44,8 +48,12 @@ pub fn pause() {
   @phase = if @now.is_over() { :measured } else { :paused }
 }
 
+pub fn choose(tweed: Tweed) { @now = Session(tweed, new_seed()) }
+
+pub fn set_by_ear(is_on: Bool) { @is_by_ear = is_on }
+
 pub fn start_over() {
-  @now = Session(@now.tweed, new_seed())
+  choose(@now.tweed)
   @phase = :welcome
 }
 

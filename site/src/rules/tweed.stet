@@ -5,10 +5,10 @@ import ./cloth { Length, felted_length, section_count, slackest_length }
 
 // A section differs from the usual length by up to `swell` from the loom's slow changes of tension,
 // which can be heard coming, and by up to `flaw` from faults of its own, which can't.
-pub table Tweed | called: Str | temper: Str | first_beat_ms: Int | swell: F64 | flaw: F64 {
-  crotal        | "Crotal"    | "Slow"      | 880                | 20.0       | 3.0
-  heather       | "Heather"   | "Steady"    | 780                | 22.0       | 10.0
-  minch         | "Minch"     | "Quick"     | 700                | 16.0       | 24.0
+pub table Tweed | called: Str | pace: Str | first_beat_ms: Int | swell: F64 | flaw: F64 {
+  crotal        | "Crotal"    | "Slow"    | 880                | 20.0       | 3.0
+  heather       | "Heather"   | "Steady"  | 780                | 22.0       | 10.0
+  minch         | "Minch"     | "Quick"   | 700                | 16.0       | 24.0
 }
 
 const usual_length = 700.0

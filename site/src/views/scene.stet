@@ -1,4 +1,5 @@
 // The room, seen from the rafters.
+import ../rules/measure
 import ../rules/session { Session }
 import ./cloth_loop { ClothLoop }
 import ./gauge { Gauge }
@@ -8,9 +9,12 @@ import ./weave
 
 const table_radius = 326.0
 
-pub view Scene(now: Session) {
+pub view Scene(now: Session, is_by_ear: Bool) {
   live shown = now.cloth()
-  live lengths = @shown.lengths.map(length => F64(length))
+  live average = measure.average(@shown)
+
+  // By ear, every section is drawn alike, so that its width and shade give nothing away.
+  live lengths = @shown.lengths.map(length => if is_by_ear { @average } else { F64(length) })
 
   <svg
     class="scene"
@@ -22,7 +26,7 @@ pub view Scene(now: Session) {
       <weave.Patterns/>
     </defs>
     <Table/>
-    <Gauge shown={@shown}/>
+    if is_by_ear { <Lamp/> } else { <Gauge shown={@shown}/> }
     <ClothLoop lengths={@lengths} tweed={now.tweed} passes={motion.travel(now)}/>
     <People now={now}/>
     if not now.is_over() { <Cue beats={motion.until_landing(now)}/> }
@@ -33,6 +37,20 @@ pub view Scene(now: Session) {
 view Cue(beats: F64) {
   <circle class="cue" cy={cloth_loop.radius} r="19"/>
   <circle class="cue closing" cy={cloth_loop.radius} r={19.0 + 60.0 * beats} opacity={1.0 - beats}/>
+}
+
+// An iron oil lamp, which stands where the chalk marks would be.
+view Lamp() {
+  <radialGradient id="glow">
+    <stop offset="0" stop-color="#ffd27a" stop-opacity="0.55"/>
+    <stop offset="0.4" stop-color="#ffb347" stop-opacity="0.16"/>
+    <stop offset="1" stop-color="#ffb347" stop-opacity="0"/>
+  </radialGradient>
+  <path class="lamp" d="M0 -62Q44 -20 38 10Q32 36 6 40V72H-6V40Q-32 36 -38 10Q-44 -20 0 -62Z"/>
+  <path class="oil" d="M0 -46Q32 -14 27 8Q22 28 0 29Q-22 28 -27 8Q-32 -14 0 -46Z"/>
+  <circle cy="-62" r="140" fill="url(#glow)"/>
+  <path class="flame" d="M0 -92Q22 -54 0 -50Q-22 -54 0 -92Z"/>
+  <text class="hint" y="116">"lean on the ones that ring"</text>
 }
 
 view Table() {

@@ -13,7 +13,7 @@ table hue_and_saturation(tweed: Tweed) -> (Int, Int) {
   :minch   => (188, 38)
 }
 
-// The patterns that `Swatch` uses. A drawing needs them once.
+// The patterns that `Swatch` uses. The page needs them once.
 pub view Patterns() {
   <pattern id="herringbone" width="8" height="24" patternUnits="userSpaceOnUse">
     <path
@@ -36,7 +36,7 @@ pub view Swatch(outline: Str, tweed: Tweed, length: F64) {
   <path
     class="dye"
     d={outline}
-    fill="hsl({hue} {saturation}% {(13.0 + 42.0 * slack).round_to(1)}%)"
+    fill="hsl({hue} {saturation}% {(20.0 + 32.0 * slack).round_to(1)}%)"
   />
   <path d={outline} fill="url(#herringbone)" opacity={0.2 + 0.8 * slack}/>
   <path d={outline} fill="url(#flecks)"/>

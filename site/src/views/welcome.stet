@@ -1,17 +1,65 @@
+// The first screen, which explains the game and sets it up.
+import icons { Icon }
 import ../game
+import ../rules/leader
+import ../rules/measure
+import ../rules/tweed { Tweed }
+import ../sounding
+import ./weave { Swatch }
 
 pub view Welcome() {
   <section class="panel">
     <p class="lede">
       "In the Hebrides, new tweed was " <em>"waulked"</em>
-      ": soaked, sewn into a loop, and thumped round a table to a song until it shrank. Your neighbors are willing, but uneven. Even it out."
+      ": soaked, sewn into a loop, and thumped round a table to a song until it shrank. "
+      "Your neighbors all have their habits, so it's up to you to make it shrink evenly."
     </p>
     <dl>
       <dt><span class="press"></span>"Tap"</dt>
-      <dd>"Space or the table on every beat, to pass the cloth."</dd>
+      <dd>"Space or the table on every beat, as the ring closes, to pass the cloth."</dd>
       <dt><span class="press long"></span>"Hold"</dt>
       <dd>"a moment longer to lean on a section that's still slack."</dd>
+      <dt>"Listen"</dt>
+      <dd class="row">
+        <button class="small" on.click={sounding.strike(measure.longest(game.now.woven))}>
+          <Icon name={icons.volume_2}/>"Slack rings"
+        </button>
+        <button class="small" on.click={sounding.strike(leader.wanted_length)}>
+          <Icon name={icons.volume_2}/>"Tight thuds"
+        </button>
+      </dd>
     </dl>
-    <button class="primary" on.click={game.play()}>"Take your seat"</button>
+    <div class="tweeds" role="group" aria-label="Tweed">
+      for choice in Tweed.all { <TweedButton choice={choice}/> }
+    </div>
+    <label>
+      <input
+        type="checkbox"
+        role="switch"
+        checked={game.is_by_ear}
+        on.change={game.set_by_ear(checked)}
+      />
+      "By ear alone, with no chalk marks"
+    </label>
+    <button class="primary" on.click={take_seat()}>"Take your seat"</button>
   </section>
+}
+
+fn take_seat() {
+  game.play()
+
+  // On a phone, the table has been scrolled out of sight to reach the button.
+  Window.scroll("html", 0, 0)
+}
+
+view TweedButton(choice: Tweed) {
+  <button
+    class="plain tweed"
+    aria-pressed={game.now.tweed == choice}
+    on.click={game.choose(choice)}
+  >
+    <svg aria-hidden="true"><Swatch outline="M0 0H240V36H0Z" tweed={choice} length={660.0}/></svg>
+    <span>{choice.called}</span>
+    <small>{choice.pace}</small>
+  </button>
 }
