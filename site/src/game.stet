@@ -1,6 +1,8 @@
 // The page's state, and the clock that drives it.
+import ./bests
 import ./music/score { Cue }
 import ./music/speaker { Speaker }
+import ./rules/measure
 import ./rules/session { Session, Timing }
 import ./rules/tweed { Tweed }
 
@@ -45,7 +47,12 @@ pub fn pause() {
   if @phase != :playing { return }
   @now.break_off()
   Speaker.hush()
-  @phase = if @now.is_over() { :measured } else { :paused }
+  if @now.is_over() { finish() } else { @phase = :paused }
+}
+
+fn finish() {
+  bests.record(@now.tweed, @is_by_ear, measure.spread(@now.cloth()))
+  @phase = :measured
 }
 
 pub fn choose(tweed: Tweed) { @now = Session(tweed, new_seed()) }
@@ -105,7 +112,7 @@ task keep_time {
 
   // This gives the player time to stop tapping, before there are buttons to hit by mistake.
   await sleep(2500ms)
-  @phase = :measured
+  finish()
 }
 
 // A window in the background isn't told when a key is let go, and may get no frames.

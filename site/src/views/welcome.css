@@ -22,3 +22,4 @@ dd { margin: 0; color: var(--faded); }
 .tweed svg { width: 100%; height: 36px; margin-bottom: 0.3rem; }
 .tweed span { font: 1.15rem var(--font-heading); }
 .tweed small { color: var(--faded); font-size: 0.75rem; }
+.tweed .best { color: var(--gorse); }

@@ -1,5 +1,6 @@
 // The first screen, which explains the game and sets it up.
 import icons { Icon }
+import ../bests
 import ../game
 import ../rules/leader
 import ../rules/measure
@@ -61,5 +62,8 @@ view TweedButton(choice: Tweed) {
     <svg aria-hidden="true"><Swatch outline="M0 0H240V36H0Z" tweed={choice} length={660.0}/></svg>
     <span>{choice.called}</span>
     <small>{choice.pace}</small>
+    if bests.spread_of(choice, game.is_by_ear) is some(best) {
+      <small class="best">"best {best} mm"</small>
+    }
   </button>
 }
