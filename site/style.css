@@ -38,7 +38,7 @@ h2 { margin: 0; font: 500 1.6rem/1.15 var(--font-heading); }
 
 @media (min-width: 40rem) and (orientation: landscape) {
   main { grid-template: "title stage" auto "panel stage" 1fr / minmax(17rem, 25rem) minmax(45%, 94dvh); }
-  main > header { padding-block: max(0rem, 50dvh - 23rem) 0.5rem; }
+  main > header { padding-block: max(0rem, 50dvh - 18.5rem) 0.5rem; }
   h1 { font-size: clamp(1.5rem, 5.6dvh, 2.8rem); }
   .stage { position: sticky; top: 0.75rem; align-self: start; margin: 0; }
   .stage svg { height: calc(100dvh - 1.5rem); max-height: none; }

@@ -2,22 +2,29 @@
 import ./game
 import ./music/speaker { BrowserSpeaker, Speaker }
 import ./views/bolts { Bolts }
+import ./views/cue { Callout }
 import ./views/scene { Scene }
 import ./views/song_panel { SongPanel }
 import ./views/thump_area { ThumpArea }
 import ./views/verdict { Verdict }
+import ./views/weave
 import ./views/welcome { Welcome }
 
 with Speaker = BrowserSpeaker {}
 
 view Page() {
   <main class="dark" on.keydown={key_down(event)} on.keyup={key_up(event)}>
+    <weave.Patterns/>
     <header><h1>"Thumping the Tweed"</h1></header>
     <div class="stage">
       if game.phase == :measured {
         <Bolts now={game.now}/>
       } else {
-        <ThumpArea><Scene now={game.now} is_by_ear={game.is_by_ear}/></ThumpArea>
+        <ThumpArea>
+          <Scene now={game.now} is_by_ear={game.is_by_ear}>
+            if game.phase == :playing { <Callout now={game.now} timing={game.timing}/> }
+          </Scene>
+        </ThumpArea>
       }
     </div>
     match game.phase {

@@ -102,3 +102,22 @@ test "the chalk picks out the section that's in the player's hands" {
   expect tab.texts(css(".gauge .in-hand")) == ["3"]
   expect tab.texts(css(`.tag[transform^="rotate(0)"]`)) == ["3"]
 }
+
+test "the table calls out a mistake, and is quiet while time is kept" {
+  tab = open_at_first_beat()
+  thump(tab, 80ms)
+  expect tab.texts(css(".callout")) == []
+  wait(300ms)
+  tab.press("space")
+  expect tab.texts(css(".callout")) == ["Too late"]
+}
+
+test "the table and the pad both fit a phone" {
+  tab = open_tab("/")
+  tab.resize(360, 740)
+  expect not tab.overflows_horizontally(css("html"))
+  tab.click("Take your seat")
+  pad = tab.bounding_box("Thump")
+  expect tab.bounding_box(css(".scene")).y >= 0.0 and pad.y + pad.height <= 740.0
+  expect not tab.overflows_horizontally(css("html"))
+}

@@ -15,7 +15,6 @@ pub view Bolts(now: Session) {
     role="group"
     aria-label="The length of each section, in millimeters"
   >
-    <defs><weave.Patterns/></defs>
     <g class="woven" transform="translate(-215 0)">
       <Bolt title="Off the loom" bolt={now.woven} tweed={now.tweed}/>
     </g>

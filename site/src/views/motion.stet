@@ -1,5 +1,5 @@
 // Where things are, part of the way through a beat.
-import ../rules/session { Session, landing_ms }
+import ../rules/session { Session, landing_ms, lean_ms }
 
 // How far `time` is from `start` to `end`, from 0 to 1.
 pub fn fraction(time: Int, start: Int, end: Int) -> F64 {
@@ -39,4 +39,13 @@ pub fn splash(now: Session) -> F64? {
 // How long it is until a beat next lands, in beats.
 pub fn until_landing(now: Session) -> F64 {
   F64((landing_ms - now.elapsed).floor_mod(now.beat_ms())) / F64(now.beat_ms())
+}
+
+// How near the player's press is to being a lean, from 0 to 1.
+pub fn leaning(now: Session) -> F64 {
+  match now.hands {
+    :pressing(since) => fraction(now.elapsed, since, since + lean_ms)
+    :lifted(:lean) => 1.0
+    :lifted(_) | :raised => 0.0
+  }
 }

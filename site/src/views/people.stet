@@ -81,7 +81,7 @@ view Arm(side: F64, body_x: F64, body_y: F64, color: Literal, sway: F64, lift: F
 
 // A name goes beside its owner, on whichever side has room.
 view Name(place: Place, name: Str) {
-  angle = (degrees(place) + (if place is 4 | 10 { 17.0 } else { -17.0 })).to_radians()
+  angle = (degrees(place) + (if place is 4 | 10 { 19.0 } else { -19.0 })).to_radians()
 
   <text x={-392.0 * angle.sin()} y={392.0 * angle.cos() + 7.0}>{name}</text>
 }

@@ -2,14 +2,14 @@
 import ../rules/measure
 import ../rules/session { Session }
 import ./cloth_loop { ClothLoop }
+import ./cue { Rings }
 import ./gauge { Gauge }
 import ./motion
 import ./people { People }
-import ./weave
 
 const table_radius = 326.0
 
-pub view Scene(now: Session, is_by_ear: Bool) {
+pub view Scene(now: Session, is_by_ear: Bool, children: view()) {
   live shown = now.cloth()
   live average = measure.average(@shown)
 
@@ -22,21 +22,13 @@ pub view Scene(now: Session, is_by_ear: Bool) {
     role="img"
     aria-label="A loop of tweed on a round table"
   >
-    <defs>
-      <weave.Patterns/>
-    </defs>
     <Table/>
     if is_by_ear { <Lamp/> } else { <Gauge shown={@shown}/> }
     <ClothLoop lengths={@lengths} tweed={now.tweed} passes={motion.travel(now)}/>
     <People now={now}/>
-    if not now.is_over() { <Cue beats={motion.until_landing(now)}/> }
+    if not now.is_over() { <Rings now={now}/> }
+    children()
   </svg>
-}
-
-// A ring that closes on the player's section just as the beat lands.
-view Cue(beats: F64) {
-  <circle class="cue" cy={cloth_loop.radius} r="19"/>
-  <circle class="cue closing" cy={cloth_loop.radius} r={19.0 + 60.0 * beats} opacity={1.0 - beats}/>
 }
 
 // An iron oil lamp, which stands where the chalk marks would be.

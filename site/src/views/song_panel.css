@@ -12,7 +12,7 @@
   justify-content: center;
   gap: 0.5rem;
   width: 100%;
-  height: 8rem;
+  height: clamp(6rem, 14dvh, 8rem);
   border: 2px dashed var(--line);
   border-radius: 1rem;
   background: rgb(0 0 0 / 0.2);

@@ -4,7 +4,7 @@ import ../game
 import ../music/tune
 import ../rules/leader
 import ../rules/neighbors { Neighbor }
-import ../rules/session { Session, Timing, count_in_beats }
+import ./cue { prompt }
 import ./thump_area { ThumpArea }
 
 pub view SongPanel() {
@@ -55,7 +55,7 @@ view Syllables() {
       </small>
       for note in line.notes key note.start {
         <span class.current={game.now.is_singing() and note.is_in_beat(verse)}>
-          {note.vocable.spelling}
+          "{note.vocable.spelling} "
         </span>
       }
     }
@@ -78,18 +78,6 @@ view Pad() {
       <small>"Tap to pass, hold to lean"</small>
     </button>
   </ThumpArea>
-}
-
-fn prompt(now: Session, timing: Timing?) -> Text {
-  if now.is_over() { return "Hands off" }
-  if now.counts_left > 0 { return "Ready… {count_in_beats + 1 - now.counts_left}" }
-  stroke = if now.hands == :raised { now.waulking.strokes.last() } else { some(now.stroke()) }
-  match timing {
-    none => "Thump on the beat"
-    some(:early) => "Too early"
-    some(:late) => "Too late"
-    some(:on_beat) => if stroke == :lean { "Leaned" } else { "Tapped" }
-  }
 }
 
 view Waiting() {

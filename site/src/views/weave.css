@@ -1,3 +1,4 @@
+svg { position: absolute; }
 .warp, .weft { fill: none; stroke-width: 2; }
 .warp { stroke: rgb(255 240 214 / 0.34); }
 .weft { stroke: rgb(20 8 4 / 0.4); }

@@ -15,17 +15,19 @@ table hue_and_saturation(tweed: Tweed) -> (Int, Int) {
 
 // The patterns that `Swatch` uses. The page needs them once.
 pub view Patterns() {
-  <pattern id="herringbone" width="8" height="24" patternUnits="userSpaceOnUse">
-    <path
-      class="warp"
-      d="M-8 0l12 12M0 0l12 12M-4 12l-12 12M4 12l-12 12M12 12l-12 12M20 12l-12 12"
-    />
-    <path class="weft" d="M-12 0l12 12M-4 0l12 12M4 0l12 12M8 12l-12 12M16 12l-12 12"/>
-  </pattern>
-  <pattern id="flecks" width="53" height="41" patternUnits="userSpaceOnUse">
-    <path class="fleck gorse" d="M6 7l3 2M38 27l3 -2M21 36l2 2"/>
-    <path class="fleck sky" d="M29 9l3 -2M11 24l2 2M47 14l2 2"/>
-  </pattern>
+  <svg width="0" height="0" aria-hidden="true">
+    <pattern id="herringbone" width="8" height="24" patternUnits="userSpaceOnUse">
+      <path
+        class="warp"
+        d="M-8 0l12 12M0 0l12 12M-4 12l-12 12M4 12l-12 12M12 12l-12 12M20 12l-12 12"
+      />
+      <path class="weft" d="M-12 0l12 12M-4 0l12 12M4 0l12 12M8 12l-12 12M16 12l-12 12"/>
+    </pattern>
+    <pattern id="flecks" width="53" height="41" patternUnits="userSpaceOnUse">
+      <path class="fleck gorse" d="M6 7l3 2M38 27l3 -2M21 36l2 2"/>
+      <path class="fleck sky" d="M29 9l3 -2M11 24l2 2M47 14l2 2"/>
+    </pattern>
+  </svg>
 }
 
 // A piece of tweed, cut to the shape of an SVG path.

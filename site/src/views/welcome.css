@@ -23,3 +23,4 @@ dd { margin: 0; color: var(--faded); }
 .tweed span { font: 1.15rem var(--font-heading); }
 .tweed small { color: var(--faded); font-size: 0.75rem; }
 .tweed .best { color: var(--gorse); }
+dt:last-of-type, dd:last-of-type { align-self: center; }
