@@ -20,3 +20,12 @@ test "pausing silences the song" {
   wait(5s)
   expect (heard().size, Speaker.hush.calls.size) == (sounds, hushes + 1)
 }
+
+test "a section that has just been leaned on sounds tighter at once" {
+  tab = open_at_first_beat()
+  tab.key_down("space")
+  wait(300ms)
+  tab.key_up("space")
+  tab.press("space")
+  expect players_pitches()[0] - players_pitches()[1] == 160
+}

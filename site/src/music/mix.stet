@@ -27,8 +27,9 @@ pub fn clip_of(sound: Sound) -> Clip {
   }
 }
 
+// The voices share a register with the thumps, and would mask them if they were much louder.
 fn loudness(note: Voice) -> F64 {
-  if note.vocable == :mm { 0.04 } else if note.singer == :morag { 0.16 } else { 0.08 }
+  if note.vocable == :mm { 0.022 } else if note.singer == :morag { 0.1 } else { 0.05 }
 }
 
 // Sunwise from the player is to the left.

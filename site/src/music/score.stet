@@ -33,9 +33,9 @@ pub fn beat_cues(now: Session) -> List<Cue> {
 }
 
 pub fn players_thump(now: Session) -> Thump {
-  claim result.place == 0 and sounds_like(result, now.waulking.cloth)
+  claim result.place == 0 and sounds_like(result, now.cloth())
 
-  thump_on(now.waulking.cloth, 0, Stroke.tap.force)
+  thump_on(now.cloth(), 0, Stroke.tap.force)
 }
 
 // Nobody is exactly with the leader, and those who sit farther from her are later.
