@@ -121,3 +121,31 @@ test "the table and the pad both fit a phone" {
   expect tab.bounding_box(css(".scene")).y >= 0.0 and pad.y + pad.height <= 740.0
   expect not tab.overflows_horizontally(css("html"))
 }
+
+test "the second verse has a line for each 15 cm that's said to be left" {
+  tab = open_at_first_beat()
+  tab.set_frame_rate(4)
+  for _ in 0..32 { thump(tab, 400ms) }
+  needed =
+    tab.texts(css(".needed")).join("").cut(' ').0.to_int() else panic("it starts with a number")
+
+  // Of about 120 cm, the leans have taken 32 and the neighbors about 22.
+  expect 60 < needed <= 75
+  expect tab.texts(css("h2")) == ["Verse 2: 5 lines"] and tab.count(css(".lines span")) == 5
+}
+
+test "Space thumps even while Pause has the focus, and Enter works on the pad" {
+  tab = open_at_first_beat()
+  tab.press_in("Thump", "enter")
+  wait(880ms)
+  tab.focus("Pause")
+  thump(tab, 80ms)
+  expect turn(tab) == "rotate(60)" and tab.is_enabled("Pause")
+}
+
+test "random clicks and keys don't break the page" {
+  set_time_limit(120s)
+  tab = open_tab("/")
+  tab.set_frame_rate(4)
+  tab.run_random_steps(40)
+}

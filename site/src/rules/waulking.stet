@@ -60,9 +60,13 @@ pub fn Waulking.neighbors_thumps(self) -> List<Thump> {
 pub fn Waulking.struck_cloth(self, stroke: Stroke) -> Cloth {
   claim result.passes == @cloth.passes and is_nowhere_longer(result, @cloth)
 
+  // The player's section gets just the player's work.
+  claim result.length_at(0) == max(cloth.felted_length, @cloth.length_at(0) - stroke.force)
+
   var struck = @cloth
   for thump in @neighbors_thumps() {
     invariant struck.passes == @cloth.passes and is_nowhere_longer(struck, @cloth)
+    invariant struck.length_at(0) == @cloth.length_at(0)
 
     struck.strike(thump.place, thump.force)
   }

@@ -1,5 +1,5 @@
-import test_tabs { BrowserTab, css, wait }
-import ../helpers { SilentSpeaker, open_at_first_beat, play_out, players_pitches }
+import test_tabs { BrowserTab, css, open_tab, wait }
+import ../helpers { SilentSpeaker, open_at_first_beat, play_out, players_pitches, wait_for_count }
 import ../music/speaker { Speaker }
 
 with test_tabs, Speaker = SilentSpeaker {}
@@ -61,4 +61,24 @@ test "the bolt can be heard from end to end, until another is begun" {
   expected = woven[..1] + waulked + woven[..1]
   expect players_pitches()[in_song..] == expected.map(length => 16 * (length - 540))
   expect tab.is_visible("Take your seat")
+}
+
+test "what the chalk and the leader said at the start agrees with the tape" {
+  set_time_limit(120s)
+  tab = open_tab("/")
+  tab.click("Take your seat")
+  needed = tab.texts(css(".needed"))
+  tips = List.filled_by(12, n => tab.attribute(css(".mark:nth-of-type({n + 1})"), "y2"))
+  slack_marks = tab.count(css(".mark.slack"))
+  wait_for_count()
+  play_out(tab, () => true)
+
+  woven = lengths(tab, "woven")
+  expect needed == ["{(woven.sum() - 7200 + 9) / 10} cm still to shrink"]
+  expect slack_marks == woven.count(length => 12 * length > woven.sum())
+  heights = tips.filter_map(tip => tip?.to_float()).map(y => -y)
+  for section, length in woven {
+    expect (heights[section] > 0.0) == (12 * length > woven.sum())
+    expect (heights[section] > heights[1]) == (length > woven[1])
+  }
 }
