@@ -6,6 +6,10 @@ with test_tabs, Speaker = SilentSpeaker {}
 test "the cloth lies on the table with its sections in order" {
   tab = open_tab("/")
   expect tab.texts(css(".tag")).join(" ") == "1 2 3 4 5 6 7 8 9 10 11 12"
+
+  // The second section and its number wait on the player's right.
+  expect tab.attribute(css(".piece:nth-of-type(2)"), "transform") == "rotate(-30)"
+  expect tab.texts(css(`.tag[transform^="rotate(-30)"]`)) == ["2"]
 }
 
 test "a tap and a lean each pass the cloth by one section, and a missed beat doesn't" {

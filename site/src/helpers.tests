@@ -48,11 +48,13 @@ pub fn players_pitches() -> List<Int> {
 }
 
 // Plays from the first beat to the measuring. `leans` is asked as each thump is heard.
-pub fn play_out(tab: BrowserTab, leans: fn() -> Bool) {
+// `misses` is how many beats to let go by at the start of each verse.
+pub fn play_out(tab: BrowserTab, leans: fn() -> Bool, misses: Int = 0) {
   tab.set_frame_rate(4)
   var beat = 880ms
   while lines_announced(tab) is some(lines) {
-    for _ in 0..4 * lines {
+    wait(misses * beat)
+    for _ in misses..4 * lines {
       tab.key_down("space")
       held = if leans() { 350ms } else { 50ms }
       wait(held)

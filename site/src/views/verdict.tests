@@ -30,7 +30,11 @@ test "a player who goes only by the sound ends up with an even bolt" {
   })
 
   (woven, waulked) = (lengths(tab, "woven"), lengths(tab, "waulked"))
-  expect range_of(waulked) <= 22
+  expect range_of(waulked) <= 14
+  expect tab.texts(css("h2")) == ["“Fit for a wedding.”"]
+  expect tab.name_of(css(".stars")) == "5 out of 5"
+  expect tab.attribute(css(".waulked .piece:last-of-type"), "transform")
+    == "translate(0 {F64(waulked[..11].sum()) * 0.086})"
   expect tab.texts(css(".spread strong")) == ["{range_of(waulked)} mm"]
   expect tab.texts(css(".woven .caption")) == ["sections within {range_of(woven)} mm"]
   expect players_pitches()[0] == 16 * (woven[0] - 540)
@@ -81,4 +85,23 @@ test "what the chalk and the leader said at the start agrees with the tape" {
     expect (heights[section] > 0.0) == (12 * length > woven.sum())
     expect (heights[section] > heights[1]) == (length > woven[1])
   }
+}
+
+test "missed beats aren't counted as kept, and a bolt made by ear is recorded as that" {
+  set_time_limit(120s)
+  tab = open_tab("/")
+  tab.click("By ear alone, with no chalk marks")
+  tab.click("Take your seat")
+  wait_for_count()
+  play_out(tab, () => true, misses: 1)
+
+  (figures, kept) = (tab.texts(css("dd")), players_pitches().size)
+  verses = figures[4].split(',').list().size
+  expect figures[2] == "{kept} of {kept + verses}"
+
+  spread = range_of(lengths(tab, "waulked"))
+  tab.click("Waulk another")
+  expect tab.texts(css(".best")) == ["best {spread} mm"]
+  tab.click("By ear alone, with no chalk marks")
+  expect tab.texts(css(".best")) == []
 }
