@@ -11,6 +11,11 @@ pub table Neighbor | called: Str | place: Place | habit: Str {
   kirsty           | "Kirsty"    | 10           | "can't leave the seam alone"
 }
 
+// Nobody shares a place with the player, or with anyone else.
+claim every a: Neighbor {
+  a.place != 0 and (every b: Neighbor { a == b or a.place != b.place })
+}
+
 pub const light_force: Force = 1
 pub const heavy_force: Force = 3
 
@@ -19,6 +24,9 @@ fn is_beside_seam(section: Section) -> Bool { section is 0 | 11 }
 
 // `luck` is any number that differs from beat to beat.
 pub fn Neighbor.force(self, verse: Verse, section: Section, luck: Int) -> Force {
+  // Only Effie ever lets a beat go by.
+  claim result > 0 or self == :effie
+
   is_heavy = match self {
     :peigi => verse.beat % 3 == 2
     :effie => return daydream(luck)

@@ -11,6 +11,8 @@ pub table Stroke | force: Force {
   lean           | 10
 }
 
+claim Stroke.miss.force == 0 and Stroke.tap.force == 1 and Stroke.lean.force == 10
+
 pub data Thump { place: Place, force: Force, tone: Tone }
 
 pub fn thump_on(cloth: Cloth, place: Place, force: Force) -> Thump {
@@ -41,32 +43,66 @@ pub fn Waulking.new(lengths: [cloth.Length; section_count], seed: u32) -> Waulki
   Waulking { cloth: woven, verse: leader.next_verse(woven), seed }
 }
 
+// A number that differs from beat to beat, and from one waulking to the next.
+fn Waulking.luck(self) -> Int { (Int(@seed) << 20) + @strokes.size }
+
 // The thumps that the neighbors give on this beat. One who's dreaming gives none.
 pub fn Waulking.neighbors_thumps(self) -> List<Thump> {
   claim every thump in result { thump.place != 0 and sounds_like(thump, @cloth) }
 
+  // Each neighbor thumps as hard as her habit says, at her own place, and nobody else thumps.
+  claim if @verse is some(verse) {
+    every neighbor: Neighbor {
+      force_at(neighbor.place, result)
+        == neighbor.force(verse, @cloth.section_at(neighbor.place), @luck())
+    }
+  }
+
+  claim every thump in result {
+    thump.force > 0 and (any neighbor: Neighbor { neighbor.place == thump.place })
+  }
+
   verse = @verse else return []
-  luck = (Int(@seed) << 20) + @strokes.size
   var thumps = List<Thump>()
   for neighbor in Neighbor.all {
-    force = neighbor.force(verse, @cloth.section_at(neighbor.place), luck)
+    force = neighbor.force(verse, @cloth.section_at(neighbor.place), @luck())
     if force > 0 { thumps.push(thump_on(@cloth, neighbor.place, force)) }
   }
 
   thumps
 }
 
+// The force with which these thumps land on a place.
+pub spec fn force_at(place: Int, thumps: [Thump]) -> Int {
+  thumps.sum(thump => if thump.place == place { Int(thump.force) } else { 0 })
+}
+
+// Whether `after` is the cloth of `before` with one beat's work done. The player's section has had
+// just the player's stroke, and each of the others just the thumps that are heard at its place.
+pub spec fn is_struck(after: Cloth, before: Waulking, stroke: Stroke) -> Bool {
+  every place in 0..section_count {
+    force = if place == 0 { Int(stroke.force) } else { force_at(place, before.neighbors_thumps()) }
+    section = before.cloth.section_at(place)
+    after.lengths[section] == max(540, before.cloth.lengths[section] - force)
+  }
+}
+
 // The cloth once everyone has struck it on this beat, before it's passed.
 pub fn Waulking.struck_cloth(self, stroke: Stroke) -> Cloth {
   claim result.passes == @cloth.passes and is_nowhere_longer(result, @cloth)
+  claim is_struck(result, self, stroke)
 
   // The player's section gets just the player's work.
   claim result.length_at(0) == max(cloth.felted_length, @cloth.length_at(0) - stroke.force)
 
+  thumps = @neighbors_thumps()
   var struck = @cloth
-  for thump in @neighbors_thumps() {
+  for at, thump in thumps {
     invariant struck.passes == @cloth.passes and is_nowhere_longer(struck, @cloth)
     invariant struck.length_at(0) == @cloth.length_at(0)
+    invariant every place in 0..section_count {
+      struck.length_at(place) == max(540, @cloth.length_at(place) - force_at(place, thumps[..at]))
+    }
 
     struck.strike(thump.place, thump.force)
   }
@@ -75,14 +111,23 @@ pub fn Waulking.struck_cloth(self, stroke: Stroke) -> Cloth {
   struck
 }
 
+// Whether `after` is `before` with one more beat played, on which the player gave this stroke.
+pub spec fn is_played(after: Waulking, before: Waulking, stroke: Stroke) -> Bool {
+  is_struck(after.cloth, before, stroke)
+    and after.cloth.passes == before.cloth.passes + (if stroke == :miss { 0 } else { 1 })
+    and after.strokes == before.strokes + [stroke]
+}
+
 // Everyone strikes, and the cloth is passed unless the player has missed. The song goes on either
 // way.
 pub fn Waulking.play_beat(edit self, stroke: Stroke) {
   claim is_nowhere_longer(@cloth, old @cloth)
   claim if old @verse is none { identical(self, old self) }
-  claim if old @verse is not none {
-    @cloth.passes == old @cloth.passes + (if stroke == :miss { 0 } else { 1 })
-  }
+  claim if old @verse is not none { is_played(self, old self, stroke) }
+
+  // A player who spares a tight section, by not leaning on it, costs it a millimeter at most.
+  spec in_hand = (old @cloth).section_at(0)
+  claim stroke == :lean or @cloth.lengths[in_hand] >= (old @cloth).lengths[in_hand] - 1
 
   // A verse keeps its length to its end, and the next one is picked from the cloth as it is then.
   claim if old @verse is some(verse) {

@@ -45,3 +45,26 @@ test "however it's been played, keeping time brings the song to an end" (
   expect waulking.verse is none
   expect waulking.sung == waulking.sung.sorted().reversed()
 }
+
+fn effies_forces(seed: u32) -> List<Int> {
+  var waulking = Waulking([760; 12], seed), forces = List<Int>()
+  for _ in 0..64 {
+    forces.push(waulking.neighbors_thumps().filter(it => it.place == 4).sum(it => Int(it.force)))
+    waulking.play_beat(:tap)
+  }
+
+  forces
+}
+
+test "Effie dreams, thumps and wallops in the course of a song, and differently in the next" {
+  expect Set.of(effies_forces(7)) == Set.of([0, 1, 6])
+  expect effies_forces(7) != effies_forces(8)
+}
+
+test "a wallop that's heard lands on the section in front of Effie" {
+  var waulking = level(700)
+  while not waulking.neighbors_thumps().any(thump => thump.force == 6) { waulking.play_beat(:tap) }
+  before = copy waulking.cloth
+  waulking.play_beat(:miss)
+  expect waulking.cloth.length_at(4) == before.length_at(4) - 6
+}
