@@ -17,12 +17,18 @@ pub type Place = Int where 0 <= it < section_count
 // How much one thump shrinks a section.
 pub type Force = u8
 
-// Only `pass` and `strike` can change a cloth, so their claims cover all that can happen to it.
 pub type Cloth { pub readonly lengths: [Length; section_count], pub readonly passes: Size }
+  // Whatever is done to a cloth, no section grows, and it moves on by one place at most.
+  claim every method {
+    is_nowhere_longer(self, old self) and 0 <= @passes - old @passes <= 1
+  }
 
 pub fn Cloth.new(lengths: [Length; section_count]) -> Cloth { Cloth { lengths, passes: 0 } }
 
 pub fn Cloth.section_at(self, place: Place) -> Section {
+  // The first section starts in the player's hands, and every section has moved once for each pass.
+  claim (result + place) % 12 == @passes % 12
+
   (@passes - place).floor_mod(section_count)
 }
 
@@ -48,8 +54,6 @@ pub fn Cloth.strike(edit self, place: Place, force: Force) {
   claim every other in 0..section_count {
     other == @section_at(place) or @lengths[other] == (old @lengths)[other]
   }
-
-  claim is_nowhere_longer(self, old self)
 
   section = @section_at(place)
   @lengths[section] = max(felted_length, @lengths[section] - force)

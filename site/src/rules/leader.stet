@@ -20,7 +20,11 @@ pub data Verse { lines: Lines, beat: Int = 0 } where 0 <= beat < lines * beats_i
 
 pub fn Verse.line(self) -> Int { @beat / beats_in_line }
 
-pub fn Verse.is_on_last_beat(self) -> Bool { @beat == @lines * beats_in_line - 1 }
+pub fn Verse.is_on_last_beat(self) -> Bool {
+  claim result == (@beat + 1 == 4 * @lines)
+
+  @beat == @lines * beats_in_line - 1
+}
 
 pub fn shrinking_needed(cloth: Cloth) -> Size {
   claim result == max(0, cloth.lengths.sum() - 7200)

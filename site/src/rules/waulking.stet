@@ -37,8 +37,17 @@ pub type Waulking {
   claim @verse is not none or leader.shrinking_needed(@cloth) <= 50
   // The cloth has moved one section for each beat that the player kept, and at no other time.
   claim @cloth.passes == @strokes.count(stroke => stroke != :miss)
+  // Each verse has taken four beats to a line.
+  claim @strokes.size == 4 * @sung.sum() + (@verse?.beat else 0)
+  // A verse that's about to begin has the length that the cloth calls for.
+  claim if @verse is some(verse) and verse.beat == 0 {
+    leader.lines_for(leader.shrinking_needed(@cloth)) == verse.lines
+  }
+  claim every method { is_nowhere_longer(@cloth, old @cloth) }
 
 pub fn Waulking.new(lengths: [cloth.Length; section_count], seed: u32) -> Waulking {
+  claim result.cloth.lengths == lengths and result.strokes.is_empty()
+
   woven = Cloth(lengths)
   Waulking { cloth: woven, verse: leader.next_verse(woven), seed }
 }
@@ -121,7 +130,6 @@ pub spec fn is_played(after: Waulking, before: Waulking, stroke: Stroke) -> Bool
 // Everyone strikes, and the cloth is passed unless the player has missed. The song goes on either
 // way.
 pub fn Waulking.play_beat(edit self, stroke: Stroke) {
-  claim is_nowhere_longer(@cloth, old @cloth)
   claim if old @verse is none { identical(self, old self) }
   claim if old @verse is not none { is_played(self, old self, stroke) }
 
@@ -137,6 +145,10 @@ pub fn Waulking.play_beat(edit self, stroke: Stroke) {
       } else {
         some(verse.lines)
       }
+  }
+
+  claim if old @verse is some(verse) {
+    @sung == if verse.is_on_last_beat() { old @sung + [verse.lines] } else { old @sung }
   }
 
   verse = @verse else return
