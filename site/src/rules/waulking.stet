@@ -43,6 +43,13 @@ pub type Waulking {
   claim if @verse is some(verse) and verse.beat == 0 {
     leader.lines_for(leader.shrinking_needed(@cloth)) == verse.lines
   }
+  // Keeping time brings the song to an end, even with no help from the neighbors. A section loses
+  // at least a millimeter each time that it's passed on, so 156 rounds leave too little for a new
+  // verse.
+  claim every section in 0..section_count {
+    @cloth.lengths[section] <= max(540, 760 - (@cloth.passes + 11 - section) / 12)
+  }
+  claim if @verse is some(verse) { @cloth.passes - verse.beat < 156 * 12 }
   claim every method { is_nowhere_longer(@cloth, old @cloth) }
 
 pub fn Waulking.new(lengths: [cloth.Length; section_count], seed: u32) -> Waulking {
