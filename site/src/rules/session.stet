@@ -4,7 +4,7 @@
 // played out on the cloth as it ends, by when any press is known to be a tap or a lean.
 import ./cloth { Cloth, is_nowhere_longer }
 import ./tweed { Tweed, quickest_beat_ms }
-import ./waulking { Stroke, Waulking }
+import ./waulking { Stroke, Waulking, is_played, is_struck }
 
 pub const landing_ms = 220
 pub const leeway_ms = 150
@@ -30,8 +30,18 @@ pub type Session {
   pub readonly hands: Hands = :raised,
   pub readonly is_passing: Bool = false,
 }
+  // A beat is only ever kept while it's being sung, and by a press that was in time.
+  claim @hands == :raised or (@counts_left == 0 and @waulking.verse is not none)
+  claim if @hands is :pressing(since) { (since - 220).abs() <= 150 and since <= @elapsed }
+  claim @hands != :lifted(:miss)
+  // No section is ever longer than it was woven, or than it was shown a moment ago.
+  claim is_nowhere_longer(@waulking.cloth, @woven)
+  claim every pub method { is_nowhere_longer(@cloth(), old @cloth()) }
+  claim every method { @woven == old @woven and @tweed == old @tweed }
 
 pub fn Session.new(tweed: Tweed, seed: u32) -> Session {
+  claim result.woven == result.waulking.cloth and result.tweed == tweed
+
   fresh = Waulking(tweed.weave(seed), seed)
   Session { tweed, woven: fresh.cloth, waulking: fresh }
 }
@@ -40,10 +50,23 @@ pub fn Session.beat_ms(self) -> Int { @tweed.beat_ms(@waulking.sung.size) }
 
 pub fn Session.is_over(self) -> Bool { @waulking.verse is none }
 
-pub fn Session.is_singing(self) -> Bool { @counts_left == 0 and not @is_over() }
+pub fn Session.is_singing(self) -> Bool {
+  claim result == (@counts_left == 0 and @waulking.verse is not none)
+
+  @counts_left == 0 and not @is_over()
+}
+
+// The stroke that these hands have given, by this time in the beat.
+spec fn stroke_by(time: Int, hands: Hands) -> Stroke {
+  if hands is :lifted(stroke) { return stroke }
+  :pressing(since) = hands else return :miss
+  if time < since + 270 { :tap } else { :lean }
+}
 
 // What this beat would count as, if it ended now.
 pub fn Session.stroke(self) -> Stroke {
+  claim result == stroke_by(@elapsed, @hands)
+
   match @hands {
     :raised => :miss
     :pressing(since) => if @elapsed - since >= lean_ms { :lean } else { :tap }
@@ -53,6 +76,13 @@ pub fn Session.stroke(self) -> Stroke {
 
 // The cloth with the work that has been done so far in this beat.
 pub fn Session.cloth(self) -> Cloth {
+  claim result.passes == @waulking.cloth.passes
+  claim if @is_singing() and @elapsed >= 220 {
+    is_struck(result, @waulking, @stroke())
+  } else {
+    result == @waulking.cloth
+  }
+
   has_landed = @is_singing() and @elapsed >= landing_ms
   if has_landed { @waulking.struck_cloth(@stroke()) } else { @waulking.cloth }
 }
@@ -60,6 +90,12 @@ pub fn Session.cloth(self) -> Cloth {
 // Returns none if the press is beside the point, since nobody's singing or the beat has been kept.
 pub fn Session.press(edit self) -> Timing? {
   claim identical(@waulking, old @waulking)
+
+  // The first press within 150 ms of the landing keeps the beat, and no other changes anything.
+  spec is_in_time = old @is_singing() and (old @elapsed - 220).abs() <= 150
+  claim (result == :on_beat) == (is_in_time and old @hands == :raised)
+  claim @hands == if result == :on_beat { Hands.pressing(@elapsed) } else { old @hands }
+  claim identical(self, Session { ..old self, hands: @hands })
 
   if not @is_singing() { return none }
   lateness = @elapsed - landing_ms
@@ -73,6 +109,10 @@ pub fn Session.press(edit self) -> Timing? {
 pub fn Session.release(edit self) {
   claim identical(@waulking, old @waulking)
 
+  // Letting go settles the stroke as what it has been so far.
+  claim @hands is not :pressing(_) and @stroke() == old @stroke()
+  claim identical(self, Session { ..old self, hands: @hands })
+
   if @hands is :pressing(_) { @hands = :lifted(@stroke()) }
 }
 
@@ -80,6 +120,22 @@ pub fn Session.release(edit self) {
 pub fn Session.advance(edit self, ms: Size) -> Bool {
   claim is_nowhere_longer(@waulking.cloth, old @waulking.cloth)
   claim 0 <= @waulking.cloth.passes - old @waulking.cloth.passes <= 1
+
+  spec time = old @elapsed + ms
+  claim result == (time >= old @beat_ms())
+  claim if not result { identical(self, Session { ..old self, elapsed: @elapsed }) }
+  claim if result {
+    has_ended_beat(self, old self, stroke_by(old @beat_ms(), old @hands))
+  }
+
+  // A count runs down by one on each beat, and only a new verse starts another.
+  claim if result and old @counts_left > 0 { @counts_left == old @counts_left - 1 }
+  claim if result and old @is_singing() {
+    @counts_left == if @waulking.verse?.beat == 0 { 4 } else { 0 }
+  }
+
+  // Short of a stall, no time is lost or gained, so the beat doesn't drift.
+  claim @elapsed == if result { min(time - old @beat_ms(), 220) } else { time }
 
   overrun = @elapsed + ms - @beat_ms()
   @elapsed = min(@elapsed + ms, @beat_ms())
@@ -95,10 +151,28 @@ pub fn Session.break_off(edit self) {
   claim is_nowhere_longer(@waulking.cloth, old @waulking.cloth)
   claim 0 <= @waulking.cloth.passes - old @waulking.cloth.passes <= 1
 
+  claim if old @elapsed >= 220 or old @hands != :raised {
+    has_ended_beat(self, old self, old @stroke())
+  } else {
+    identical(@waulking, old @waulking)
+  }
+
+  claim @counts_left == 4 and @elapsed == 0
+
   if @elapsed >= landing_ms or @hands != :raised { @end_beat() }
   @elapsed = 0
   @is_passing = false
   @counts_left = count_in_beats
+}
+
+// A beat that was sung has been played with this stroke, and one of a count has changed nothing.
+spec fn has_ended_beat(after: Session, before: Session, stroke: Stroke) -> Bool {
+  after.hands == :raised
+    and if before.is_singing() {
+      is_played(after.waulking, before.waulking, stroke)
+    } else {
+      identical(after.waulking, before.waulking)
+    }
 }
 
 fn Session.end_beat(edit self) {
