@@ -12,10 +12,30 @@ pub type Sound = thump(Thump) | squeeze(Thump) | voice(Voice) | knock
 // A sound that's to be heard `delay_ms` from now.
 pub data Cue { sound: Sound, delay_ms: Int = 0 }
 
+spec fn thumps_in(cues: [Cue]) -> [Thump] {
+  cues.flat_map(cue => if cue.sound is :thump(thump) { [thump] } else { [] })
+}
+
 // All that the neighbors do in a beat. It's asked for as the beat begins, a little before it lands.
 pub fn beat_cues(now: Session) -> List<Cue> {
   claim every cue in result {
     if cue.sound is :thump(thump) { sounds_like(thump, now.waulking.cloth) }
+  }
+
+  // Each thump that lands on the cloth is heard once, and no other is.
+  claim if now.is_singing() {
+    thumps_in(result) == now.waulking.neighbors_thumps()
+  } else {
+    thumps_in(result).is_empty()
+  }
+
+  // Each beat of a count has one knock.
+  claim result.count(cue => cue.sound == :knock)
+    == if now.counts_left > 0 and now.waulking.verse is not none { 1 } else { 0 }
+
+  // The thumps and knocks are heard when presses are judged to be dead on time, or just after.
+  claim every cue in result {
+    if cue.sound is not :voice(_) { 0 <= now.elapsed + cue.delay_ms - landing_ms <= 16 }
   }
 
   landing = landing_ms - now.elapsed
@@ -34,6 +54,9 @@ pub fn beat_cues(now: Session) -> List<Cue> {
 
 pub fn players_thump(now: Session) -> Thump {
   claim result.place == 0 and sounds_like(result, now.cloth())
+
+  // The neighbors never touch this section, so a press sounds it just as its stroke will find it.
+  claim if now.hands == :raised { sounds_like(result, now.waulking.cloth) }
 
   thump_on(now.cloth(), 0, Stroke.tap.force)
 }

@@ -24,3 +24,9 @@ test "the leader and the others take turns" {
 test "the scale goes on above and below its five notes" {
   expect [-1, 0, 1, 5, 6].map(step => pitch_of(step, :crotal)) == [60, 62, 65, 74, 77]
 }
+
+test "each tweed has a mode of its own, and all have the D that a finished section sounds" {
+  scales = Tweed.all.map(tweed => List.filled_by(5, step => pitch_of(step, tweed)))
+  expect Set.of(scales).size == 3
+  expect scales.all(scale => scale.has(62) and scale == scale.sorted())
+}
