@@ -9,6 +9,13 @@ import ./voice { sing }
 pub data Clip { samples: List<F32>, gain: F64, pan: F64 = 0.0 }
 
 pub fn clip_of(sound: Sound) -> Clip {
+  // A thump is made from its own tone and from nothing else, whoever gives it.
+  claim if sound is :thump(it) { identical(result.samples, percussion.thump(it.tone)) }
+  claim if sound is :squeeze(it) { identical(result.samples, percussion.squeeze(it.tone)) }
+
+  // No sound is muted.
+  claim result.gain >= 0.02
+
   match sound {
     // The player steers by their own thump, so it stands well clear of the other five.
     :thump(thump) if thump.place == 0 => Clip { samples: percussion.thump(thump.tone), gain: 0.75 }
