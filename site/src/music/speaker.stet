@@ -28,6 +28,15 @@ var room: Room? = none
 var fader: GainNode? = none
 
 fn play_cues(cues: [Cue]) {
+  // If the browser has sound, each cue is started once, with its own clip and at its own time.
+  claim start.calls.size == cues.size or sending_time never called
+  claim before start(_, clip, _, time) {
+    cue = cues[start.calls.size]
+    identical(clip, mix.clip_of(cue.sound))
+      and last sending_time(_) returned now
+      and identical(time, time_after(now, cue.delay_ms))
+  }
+
   if @room is none and window.supports("AudioContext") { @room = new_room() }
   Room { context, input } = @room else return
   wake(context)
@@ -35,11 +44,26 @@ fn play_cues(cues: [Cue]) {
   output.connect(input)
   @fader = output
 
-  // Sounds are sent early by as long as the device takes to play them.
-  now = context.current_time - latency(context)
+  now = sending_time(context)
   for cue in cues {
-    start(context, mix.clip_of(cue.sound), output, max(0.0, now + F64(cue.delay_ms) / 1000.0))
+    start(context, mix.clip_of(cue.sound), output, time_after(now, cue.delay_ms))
   }
+}
+
+// When a sound had to be started to be heard now. Sounds are sent early by as long as the device
+// takes to play them.
+fn sending_time(context: AudioContext) -> F64 { context.current_time - latency(context) }
+
+// Web Audio counts in seconds, and refuses a time before its own start.
+fn time_after(now: F64, delay_ms: Int) -> F64 {
+  // This covers a page that has been open for a year, and a delay of many beats.
+  claim if 0.0 <= now <= 4e7 and 0 <= delay_ms <= 60_000 {
+    (1000.0 * (result - now) - F64(delay_ms)).abs() <= 0.01
+  }
+
+  claim if now.is_finite() { result >= 0.0 }
+
+  max(0.0, now + F64(delay_ms) / 1000.0)
 }
 
 // Older versions of Safari don't report this.
