@@ -1,0 +1,110 @@
+#!/usr/bin/env node
+// Listens to what the built page sends to the device. The page tests hear only the cues, so this is
+// what checks speaker.stet's use of Web Audio. Times are in milliseconds.
+import assert from "node:assert/strict";
+import { after, test } from "node:test";
+import { openRecorder } from "./recorder.mjs";
+
+const { record, close } = await openRecorder(process.env.SITE);
+after(close);
+
+// Crotal's first beats last 880 ms and land after 220. The first four are the count.
+const landing = (beat) => 220 + 880 * beat;
+const takeSeat = { at: 0, click: "Take your seat" };
+
+const part = (sound, side, from, to) =>
+  sound[side].slice((from * sound.rate) / 1000, (to * sound.rate) / 1000);
+
+const peak = (sound, from, to) =>
+  [...part(sound, "left", from, to), ...part(sound, "right", from, to)]
+    .reduce((most, sample) => Math.max(most, Math.abs(sample)), 0);
+
+// When each sound that's louder than `level` begins.
+function onsets(sound, level) {
+  const times = [];
+  sound.left.forEach((sample, at) => {
+    const time = (1000 * at) / sound.rate;
+    if (Math.abs(sample) > level && time > (times.at(-1) ?? -Infinity) + 100) times.push(time);
+  });
+  return times;
+}
+
+// The game's clock starts on the frame after a click, and the limiter delays a sound by 6 ms.
+function assertHeardAt(heard, times) {
+  const isNear = (time, at) => time <= heard[at] && heard[at] <= time + 25;
+  assert(heard.length === times.length && times.every(isNear), `heard at ${heard}, not ${times}`);
+}
+
+// How much of one frequency there is in some samples.
+function strength(samples, rate, hertz) {
+  const wave = (shape) =>
+    samples.reduce((sum, sample, at) => sum + sample * shape((2 * Math.PI * hertz * at) / rate), 0);
+  return Math.hypot(wave(Math.sin), wave(Math.cos));
+}
+
+for (const latencyMs of [undefined, 0, 100]) {
+  test(`the count is knocked on the beat, with a device's delay of ${latencyMs}`, async () => {
+    const sound = await record({ steps: [takeSeat], ms: 3500, latencyMs });
+    assertHeardAt(onsets(sound, 0.1), [0, 1, 2, 3].map((beat) => landing(beat) - (latencyMs ?? 0)));
+  });
+}
+
+const offsets = [[-200, "Too early"], [-110, "Tapped"], [110, "Tapped"], [180, "Too late"]];
+for (const [offset, verdict] of offsets) {
+  test(`a press ${offset} ms from the beat that's heard is "${verdict}"`, async () => {
+    const count = onsets(await record({ steps: [takeSeat], ms: 3500 }), 0.1);
+    const at = count[3] + (count[3] - count[2]) + offset;
+    const sound = await record({ steps: [takeSeat, { at, down: " " }, { at, up: " " }], ms: 4200 });
+    assert.equal(sound.pad, verdict);
+  });
+}
+
+test("a thump is heard as soon as it's given, over the leader's humming", async () => {
+  const sound = await record({ steps: [takeSeat, { at: 640, down: " " }], ms: 1000 });
+  assertHeardAt(onsets(sound, 0.1), [landing(0), 640]);
+  assert(peak(sound, 400, 640) > 0.01 && peak(sound, 640, 700) > 10 * peak(sound, 400, 640));
+});
+
+test("a finished section sounds the D below middle C", async () => {
+  const sound = await record({ steps: [{ at: 0, click: "Tight thuds" }], ms: 500 });
+  const pitches = Array.from({ length: 200 }, (_, step) => 50 + 3 * step);
+  const strengths = pitches.map((hertz) => strength(sound.left, sound.rate, hertz));
+  const hertz = pitches[strengths.indexOf(Math.max(...strengths))];
+  assert(Math.abs(hertz - 147) <= 3, `it's at ${hertz} Hz`);
+});
+
+test("a pause silences what's being sung, and what's waiting to be", async () => {
+  const at = landing(1) - 150;
+  const sound = await record({ steps: [takeSeat, { at, down: "Escape" }], ms: 3000 });
+  assert(peak(sound, at - 100, at) > 0.01, "the leader was humming");
+  assert(peak(sound, at + 150, 3000) < 0.002, "only the room's echo is left");
+  assert(peak(sound, at + 1000, 3000) < 1e-6, "the echo has died away");
+});
+
+test("carrying on brings a fresh count, and nothing from before the pause", async () => {
+  const steps = [takeSeat, { at: 912, down: "Escape" }, { at: 1008, click: "Carry on" }];
+  const sound = await record({ steps, ms: 2500 });
+  assertHeardAt(onsets(sound, 0.1), [landing(0), 1008 + landing(0), 1008 + landing(1)]);
+});
+
+test("Peigi hums on the left, and Kirsty on the right", async () => {
+  const sound = await record({ steps: [takeSeat], ms: 6000 });
+  const [peigi, kirsty] = [220, 147].map((note) => {
+    const near = [-3, -2, -1, 0, 1, 2, 3].map((off) => note + off);
+    const [left, right] = ["left", "right"].map((side) =>
+      Math.hypot(...near.map((hertz) => strength(part(sound, side, 4000, 6000), sound.rate, hertz))));
+    return left / right;
+  });
+  assert(peigi > 2 && kirsty < 0.5, `left over right is ${peigi} and ${kirsty}`);
+});
+
+test("leaning through a line and its refrain never clips", async () => {
+  const steps = [takeSeat];
+  for (let beat = 4; beat < 12; beat++) {
+    steps.push({ at: landing(beat), down: " " }, { at: landing(beat) + 400, up: " " });
+  }
+
+  const sound = await record({ steps, ms: 10_500 });
+  assert.equal(sound.pad, "Leaned");
+  assert(0.5 < peak(sound, 0, 10_500) && peak(sound, 0, 10_500) < 1);
+});

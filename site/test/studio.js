@@ -1,0 +1,72 @@
+// Runs in the page, ahead of its own script. It gives the page an audio context that renders to a
+// buffer, and takes over the frames and key presses so that they keep step with the audio's clock.
+// So a recording doesn't depend on how fast the machine is.
+const rate = 48000;
+const frameMs = 16; // Rendering can stop only every 128 samples, and this is six of those.
+
+let context = null;
+let nowMs = 0;
+const waiting = new Map();
+let frameCount = 0;
+
+// The page's clock and the audio's have different origins, as they do in real life.
+performance.now = () => 50_000 + nowMs;
+Object.defineProperty(Event.prototype, "timeStamp", { get: () => performance.now() });
+window.requestAnimationFrame = (callback) => (waiting.set(++frameCount, callback), frameCount);
+window.cancelAnimationFrame = (id) => waiting.delete(id);
+window.AudioContext = function () { return context; };
+
+// Every recording gets the same cloth.
+let dice = 1;
+const roll = () => (dice = (dice * 48271) % 0x7fffffff);
+Math.random = () => roll() / 0x7fffffff;
+crypto.getRandomValues = (numbers) => (numbers.forEach((_, at) => (numbers[at] = roll())), numbers);
+
+const settle = () => new Promise((resolve) => setTimeout(resolve));
+
+async function drawFrame() {
+  const callbacks = [...waiting.values()];
+  waiting.clear();
+  for (const callback of callbacks) callback(performance.now());
+  await settle();
+}
+
+function takeStep({ click, down, up }) {
+  if (click) {
+    const buttons = [...document.querySelectorAll("button")];
+    buttons.find((button) => button.textContent.trim() === click).click();
+  } else {
+    const event = new KeyboardEvent(down ? "keydown" : "keyup", { key: down ?? up, bubbles: true });
+    document.querySelector("main").dispatchEvent(event);
+  }
+}
+
+// Takes each step on the first frame from its time, and returns what the page sent to the device,
+// and what the pad said at the end. A browser with no `latencyMs` is one that doesn't report it.
+window.record = async ({ steps, ms, latencyMs }) => {
+  context = new OfflineAudioContext(2, (ms * rate) / 1000, rate);
+  if (latencyMs !== undefined) context.outputLatency = latencyMs / 1000;
+  const carryOn = context.resume.bind(context);
+  context.resume = async () => {};
+  while (!document.querySelector("button")) await drawFrame();
+
+  let stopped = context.suspend(0);
+  const rendered = context.startRendering();
+  for (; nowMs < ms; nowMs += frameMs) {
+    await stopped;
+    for (const step of steps.filter(({ at }) => nowMs - frameMs < at && at <= nowMs)) {
+      takeStep(step);
+      await settle();
+    }
+
+    await drawFrame();
+
+    // A time is rounded up to the next place where it can stop, so this aims a little short.
+    if (nowMs + frameMs < ms) stopped = context.suspend((nowMs + frameMs - 1) / 1000);
+    await carryOn();
+  }
+
+  const sound = await rendered;
+  const [left, right] = [0, 1].map((channel) => [...sound.getChannelData(channel)]);
+  return { rate, left, right, pad: document.querySelector(".pad strong")?.textContent };
+};
