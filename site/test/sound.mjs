@@ -73,6 +73,13 @@ test("a finished section sounds the D below middle C", async () => {
   assert(Math.abs(hertz - 147) <= 3, `it's at ${hertz} Hz`);
 });
 
+test("the page's first sound is about as loud as any later one", async () => {
+  const steps = [0, 1200].map((at) => ({ at, click: "Slack rings" }));
+  const sound = await record({ steps, ms: 2000 });
+  const [first, second] = [peak(sound, 0, 1200), peak(sound, 1200, 2000)];
+  assert(first > 0.7 * second, `they peak at ${first} and ${second}`);
+});
+
 test("a pause silences what's being sung, and what's waiting to be", async () => {
   const at = landing(1) - 150;
   const sound = await record({ steps: [takeSeat, { at, down: "Escape" }], ms: 3000 });

@@ -54,16 +54,19 @@ fn play_cues(cues: [Cue]) {
 // takes to play them.
 fn sending_time(context: AudioContext) -> F64 { context.current_time - latency(context) }
 
-// Web Audio counts in seconds, and refuses a time before its own start.
+// A new limiter starts nearly shut and takes about this long to open, so nothing is played sooner.
+const warm_up_seconds = 0.12
+
+// Web Audio counts in seconds, from when the room was made.
 fn time_after(now: F64, delay_ms: Int) -> F64 {
   // This covers a page that has been open for a year, and a delay of many beats.
-  claim if 0.0 <= now <= 4e7 and 0 <= delay_ms <= 60_000 {
+  claim if warm_up_seconds <= now <= 4e7 and 0 <= delay_ms <= 60_000 {
     (1000.0 * (result - now) - F64(delay_ms)).abs() <= 0.01
   }
 
-  claim if now.is_finite() { result >= 0.0 }
+  claim if now.is_finite() { result >= warm_up_seconds }
 
-  max(0.0, now + F64(delay_ms) / 1000.0)
+  max(warm_up_seconds, now + F64(delay_ms) / 1000.0)
 }
 
 // Older versions of Safari don't report this.
