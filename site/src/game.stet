@@ -32,6 +32,10 @@ var clock: F64? = none
 // How many beats have been sung since the player last pressed anything.
 var idle_beats = 0
 
+// Only a finished song is measured, and only a fresh cloth is offered.
+tested claim @phase != :measured or @now.is_over()
+tested claim @phase != :welcome or @now.waulking.strokes.is_empty()
+
 fn new_seed() -> u32 { u32(Random.below(1 << 32)) }
 
 pub fn play() {

@@ -1,6 +1,10 @@
 // What the page sounds like.
-import test_tabs { wait }
-import ./helpers { SilentSpeaker, heard, open_at_first_beat, players_pitches, thump }
+import test_tabs { BrowserTab, css, open_tab, wait }
+import ./helpers {
+  SilentSpeaker, heard, lengths, open_at_first_beat, play_out, players_pitches, thump,
+  wait_for_count,
+}
+import ./music/score { Sound }
 
 with test_tabs, Speaker = SilentSpeaker {}
 
@@ -28,4 +32,87 @@ test "a section that has just been leaned on sounds tighter at once" {
   tab.key_up("space")
   tab.press("space")
   expect players_pitches()[0] - players_pitches()[1] == 160
+}
+
+// A plain model of the table, which is worked out from nothing but the sounds. `sections` says
+// which section lies at each place, sunwise from the player.
+type Table {
+  lengths: List<Int>,
+  sections: List<Int> = [0, 11, 10, 9, 8, 7, 6, 5, 4, 3, 2, 1],
+  is_beat_kept: Bool = false,
+}
+
+fn Table.start_beat(edit self) {
+  if @is_beat_kept { @sections = @sections[11..] + @sections[..11] }
+  @is_beat_kept = false
+}
+
+fn Table.shrink(edit self, place: Int, millimeters: Int) {
+  section = @sections[place]
+  @lengths[section] = max(540, @lengths[section] - millimeters)
+}
+
+fn Table.hear(edit self, sound: Sound) {
+  match sound {
+    :thump(it) => {
+      expect it.tone.cents == 16 * (@lengths[@sections[it.place]] - 540)
+      @shrink(it.place, it.force)
+      if it.place == 0 { @is_beat_kept = true }
+    }
+    :squeeze(it) => {
+      @shrink(0, 9)
+      expect it.tone.cents == 16 * (@lengths[@sections[0]] - 540)
+    }
+    :voice(_) | :knock => {}
+  }
+}
+
+fn is_players(sound: Sound) -> Bool {
+  sound is :squeeze(_) or (sound is :thump(it) and it.place == 0)
+}
+
+test "the sounds of a whole song account for every millimeter of the finished bolt" {
+  set_time_limit(120s)
+  tab = open_at_first_beat()
+  var beats = 0
+  play_out(tab, () => {
+    beats += 1
+    beats % 5 < 2
+  }, misses: each(0, 3))
+
+  var table = Table { lengths: lengths(tab, "woven") }
+  for call in Speaker.play.calls {
+    sounds = call.args.cues.map(cue => cue.sound)
+    if not sounds.any(is_players) { table.start_beat() }
+    for sound in sounds { table.hear(sound) }
+  }
+
+  expect table.lengths == lengths(tab, "waulked")
+}
+
+test "the player's own sounds are sent with no delay" {
+  tab = open_at_first_beat()
+  thump(tab, 400ms)
+  cues = Speaker.play.calls.flat_map(call => call.args.cues.filter(cue => is_players(cue.sound)))
+  expect cues.map(cue => cue.delay_ms) == [0, 0]
+}
+
+test "the song is silenced however it's paused, and a press is silent until it goes on" {
+  way = each("Escape", "leaving", "idling")
+  tab = open_at_first_beat()
+  hushes = Speaker.hush.calls.size
+  match way {
+    "Escape" => tab.press("escape")
+    "leaving" => {
+      tab.hide()
+      tab.show()
+    }
+    else => wait(8 * 880ms)
+  }
+
+  expect tab.is_visible("The circle waits for you") and Speaker.hush.calls.size == hushes + 1
+  sounds = heard().size
+  tab.click(css(".scene"))
+  wait(5s)
+  expect heard().size == sounds
 }

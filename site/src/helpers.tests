@@ -35,6 +35,11 @@ pub fn turn(tab: BrowserTab) -> Text? {
   tab.attribute(css(".cloth"), "transform")
 }
 
+// The length that's written on each section of the "woven" or the "waulked" bolt.
+pub fn lengths(tab: BrowserTab, bolt: Str) -> List<Int> {
+  tab.texts(css(".{bolt} .length")).filter_map(text => text.to_int())
+}
+
 pub fn heard() -> List<Sound> {
   Speaker.play.calls.flat_map(call => call.args.cues.map(cue => cue.sound))
 }

@@ -1,12 +1,10 @@
-import test_tabs { BrowserTab, css, open_tab, wait }
-import ../helpers { SilentSpeaker, open_at_first_beat, play_out, players_pitches, wait_for_count }
+import test_tabs { css, open_tab, wait }
+import ../helpers {
+  SilentSpeaker, lengths, open_at_first_beat, play_out, players_pitches, wait_for_count,
+}
 import ../music/speaker { Speaker }
 
 with test_tabs, Speaker = SilentSpeaker {}
-
-fn lengths(tab: BrowserTab, bolt: Str) -> List<Int> {
-  tab.texts(css(".{bolt} .length")).filter_map(text => text.to_int())
-}
 
 fn range_of(numbers: [Int]) -> Int { numbers.sorted()[11] - numbers.sorted()[0] }
 
