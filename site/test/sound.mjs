@@ -80,12 +80,20 @@ test("the page's first sound is about as loud as any later one", async () => {
   assert(first > 0.7 * second, `they peak at ${first} and ${second}`);
 });
 
-test("a pause silences what's being sung, and what's waiting to be", async () => {
-  const at = landing(1) - 150;
-  const sound = await record({ steps: [takeSeat, { at, down: "Escape" }], ms: 3000 });
-  assert(peak(sound, at - 100, at) > 0.01, "the leader was humming");
-  assert(peak(sound, at + 150, 3000) < 0.002, "only the room's echo is left");
-  assert(peak(sound, at + 1000, 3000) < 1e-6, "the echo has died away");
+for (const [cause, step] of [["Escape", { down: "Escape" }], ["leaving", { tell: "blur" }]]) {
+  test(`${cause} silences what's being sung, and what's waiting to be`, async () => {
+    const at = landing(1) - 150;
+    const sound = await record({ steps: [takeSeat, { at, ...step }], ms: 3000 });
+    assert(peak(sound, at - 100, at) > 0.01, "the leader was humming");
+    assert(peak(sound, at + 150, 3000) < 0.002, "only the room's echo is left");
+    assert(peak(sound, at + 1000, 3000) < 1e-6, "the echo has died away");
+  });
+}
+
+test("sound that the browser has suspended is asked for again on the next beat", async () => {
+  const steps = [takeSeat, { at: 400, suspend: true }];
+  assert.equal((await record({ steps, ms: 800 })).isSuspended, true);
+  assert.equal((await record({ steps, ms: 1000 })).isSuspended, false);
 });
 
 test("carrying on brings a fresh count, and nothing from before the pause", async () => {

@@ -5,6 +5,7 @@ const rate = 48000;
 const frameMs = 16; // Rendering can stop only every 128 samples, and this is six of those.
 
 let context = null;
+let isSuspended = false; // This only notes whether the page has asked for its sound back.
 let nowMs = 0;
 const waiting = new Map();
 let frameCount = 0;
@@ -31,8 +32,12 @@ async function drawFrame() {
   await settle();
 }
 
-function takeStep({ click, down, up }) {
-  if (click) {
+function takeStep({ click, down, up, tell, suspend }) {
+  if (suspend) {
+    isSuspended = true;
+  } else if (tell) {
+    window.dispatchEvent(new Event(tell));
+  } else if (click) {
     const buttons = [...document.querySelectorAll("button")];
     buttons.find((button) => button.textContent.trim() === click).click();
   } else {
@@ -47,7 +52,7 @@ window.record = async ({ steps, ms, latencyMs }) => {
   context = new OfflineAudioContext(2, (ms * rate) / 1000, rate);
   if (latencyMs !== undefined) context.outputLatency = latencyMs / 1000;
   const carryOn = context.resume.bind(context);
-  context.resume = async () => {};
+  context.resume = async () => void (isSuspended = false);
   while (!document.querySelector("button")) await drawFrame();
 
   let stopped = context.suspend(0);
@@ -68,5 +73,6 @@ window.record = async ({ steps, ms, latencyMs }) => {
 
   const sound = await rendered;
   const [left, right] = [0, 1].map((channel) => [...sound.getChannelData(channel)]);
-  return { rate, left, right, pad: document.querySelector(".pad strong")?.textContent };
+  const pad = document.querySelector(".pad strong")?.textContent;
+  return { rate, left, right, pad, isSuspended };
 };

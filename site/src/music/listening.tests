@@ -37,3 +37,15 @@ pub fn is_clean(samples: [F32]) -> Bool {
     and samples.all(it => it.abs() <= 1.0)
     and samples.any(it => it.abs() > 0.99)
 }
+
+// How long a sound takes to give out nine tenths of its energy.
+pub fn heard_seconds(samples: [F32]) -> F64 {
+  var energy = 0.0, so_far = 0.0
+  for sample in samples { energy += F64(sample).powi(2) }
+  for at, sample in samples {
+    so_far += F64(sample).powi(2)
+    if so_far >= 0.9 * energy { return F64(at) / 24_000.0 }
+  }
+
+  panic("the sound is empty")
+}

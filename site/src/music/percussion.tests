@@ -1,4 +1,4 @@
-import ./listening { brightness, heard_hertz, is_clean }
+import ./listening { brightness, heard_hertz, heard_seconds, is_clean }
 
 test "every lean's worth of tightening makes a thump duller, lower and shorter" {
   length = 550 + 10 * each(0..22)
@@ -6,6 +6,10 @@ test "every lean's worth of tightening makes a thump duller, lower and shorter" 
   expect brightness(tighter) < brightness(slacker)
   expect heard_hertz(tighter) < 0.95 * heard_hertz(slacker)
   expect tighter.size < slacker.size
+}
+
+test "slack cloth rings on for over twice as long as felt" {
+  expect heard_seconds(thump(tone.tone_of(760))) > 2.0 * heard_seconds(thump(tone.tone_of(540)))
 }
 
 test "a finished section sounds a D" {

@@ -27,6 +27,23 @@ test "all five sing the refrain" {
   expect notes(after_beats(8)).count(note => note.contains("hu 67")) == 5
 }
 
+test "the refrain is sung together, to within 16 ms" {
+  expect notes(after_beats(8)).filter(note => note.contains(" hu ")) == [
+    "peigi hu 67 at 196",
+    "effie hu 67 at 188",
+    "morag hu 67 at 180",
+    "seonag hu 67 at 188",
+    "kirsty hu 67 at 196",
+  ]
+}
+
+test "the drone starts once in each of the leader's lines, and lasts the line" {
+  hums = List.filled_by(12, beat => beat_cues(after_beats(4 + beat))
+    .count(cue => { cue.sound is :voice(Voice { vocable: :mm, ms: 3520, .. }) }))
+
+  expect hums == [2, 0, 0, 0, 0, 0, 0, 0, 2, 0, 0, 0]
+}
+
 test "a late frame doesn't make the sound late" {
   var now = after_beats(0)
   _ = now.advance(880 + 50)

@@ -15,7 +15,12 @@ pub port Speaker {
 pub data BrowserSpeaker {}
 
 pub BrowserSpeaker is Speaker {
-  fn play(self, cues: List<Cue>) { play_cues(cues) }
+  fn play(self, cues: List<Cue>) {
+    claim play_cues(cues) called and play_cues.calls.size == 1
+
+    play_cues(cues)
+  }
+
   fn hush(self) { fade_out() }
 }
 
