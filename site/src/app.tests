@@ -34,11 +34,12 @@ test "a press that's off the beat says so, and passes nothing" {
 }
 
 test "a key that repeats keeps only one beat" {
+  held = each("space", "enter")
   tab = open_at_first_beat()
-  tab.key_down("space")
+  tab.key_down(held)
   for _ in 0..3 {
     wait(880ms)
-    tab.key_repeat("space")
+    tab.key_repeat(held)
   }
 
   expect turn(tab) == "rotate(30)"
@@ -152,4 +153,53 @@ test "random clicks and keys don't break the page" {
   tab = open_tab("/")
   tab.set_frame_rate(4)
   tab.run_random_steps(40)
+}
+
+test "a press is timed by when it's made, however long ago the last frame was" {
+  tab = open_at_first_beat()
+  tab.set_frame_rate(1)
+  for _ in 0..3 {
+    thump(tab, 250ms)
+    expect tab.is_visible("Tapped")
+    thump(tab, 290ms)
+    expect tab.is_visible("Leaned")
+  }
+
+  tab.set_frame_rate(20)
+  wait(1s)
+  expect turn(tab) == "rotate(180)"
+}
+
+test "the beat doesn't drift when a frame isn't a whole number of milliseconds" {
+  tab = open_at_first_beat()
+  tab.set_frame_rate(60)
+  for _ in 0..8 { thump(tab, 80ms) }
+  expect turn(tab) == "rotate(240)"
+}
+
+test "the mouse taps and leans, and its other button does neither" {
+  tab = open_at_first_beat()
+  for (held, words) in [(80ms, "Tapped"), (400ms, "Leaned")] {
+    tab.hover(css(".scene"))
+    tab.pointer_down()
+    wait(held)
+    tab.pointer_up()
+    wait(880ms - held)
+    expect tab.is_visible(words)
+  }
+
+  tab.right_click(css(".scene"))
+  wait(880ms)
+  expect turn(tab) == "rotate(60)"
+}
+
+test "carrying on after the circle has waited gives the player another eight beats" {
+  tab = open_at_first_beat()
+  wait(8 * 880ms)
+  tab.click("Carry on")
+  wait_for_count()
+  wait(7 * 880ms)
+  expect not tab.is_visible("The circle waits for you")
+  wait(880ms)
+  expect tab.is_visible("The circle waits for you")
 }

@@ -1,5 +1,5 @@
 // What the page sounds like.
-import test_tabs { BrowserTab, css, open_tab, wait }
+import test_tabs { css, open_tab, wait }
 import ./helpers {
   SilentSpeaker, heard, lengths, open_at_first_beat, play_out, players_pitches, thump,
   wait_for_count,
@@ -115,4 +115,12 @@ test "the song is silenced however it's paused, and a press is silent until it g
   tab.click(css(".scene"))
   wait(5s)
   expect heard().size == sounds
+}
+
+test "taking a seat silences the cloth that was being tried" {
+  tab = open_tab("/")
+  tab.click("Slack rings")
+  expect Speaker.hush.calls.size == 0
+  tab.click("Take your seat")
+  expect Speaker.hush.calls.size == 1
 }

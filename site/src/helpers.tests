@@ -35,6 +35,11 @@ pub fn turn(tab: BrowserTab) -> Text? {
   tab.attribute(css(".cloth"), "transform")
 }
 
+// The color of each section on the table.
+pub fn shades(tab: BrowserTab) -> List<Text?> {
+  List.filled_by(12, n => tab.attribute(css(".piece:nth-of-type({n + 1}) .dye"), "fill"))
+}
+
 // The length that's written on each section of the "woven" or the "waulked" bolt.
 pub fn lengths(tab: BrowserTab, bolt: Str) -> List<Int> {
   tab.texts(css(".{bolt} .length")).filter_map(text => text.to_int())
@@ -55,8 +60,19 @@ pub fn players_pitches() -> List<Int> {
 // Plays from the first beat to the measuring. `leans` is asked as each thump is heard.
 // `misses` is how many beats to let go by at the start of each verse.
 pub fn play_out(tab: BrowserTab, leans: fn() -> Bool, misses: Int = 0) {
+  sing_out(tab, leans, misses: misses)
+  wait(3s)
+}
+
+// The same, but it stops just after the last beat. Another tweed needs its own `first_beat`.
+pub fn sing_out(
+  tab: BrowserTab,
+  leans: fn() -> Bool,
+  misses: Int = 0,
+  first_beat: Duration = 880ms,
+) {
   tab.set_frame_rate(4)
-  var beat = 880ms
+  var beat = first_beat
   while lines_announced(tab) is some(lines) {
     wait(misses * beat)
     for _ in misses..4 * lines {
@@ -67,8 +83,8 @@ pub fn play_out(tab: BrowserTab, leans: fn() -> Bool, misses: Int = 0) {
       wait(beat - held)
     }
 
-    beat -= 20ms
-    wait(4 * beat)
+    beat = max(beat - 20ms, 640ms)
+    if lines_announced(tab) is not none { wait(4 * beat) }
   }
 }
 

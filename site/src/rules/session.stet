@@ -41,6 +41,7 @@ pub type Session {
 
 pub fn Session.new(tweed: Tweed, seed: u32) -> Session {
   claim result.woven == result.waulking.cloth and result.tweed == tweed
+  claim result.woven.lengths == tweed.weave(seed)
 
   fresh = Waulking(tweed.weave(seed), seed)
   Session { tweed, woven: fresh.cloth, waulking: fresh }

@@ -1,5 +1,5 @@
 import test_tabs { BrowserTab, css, open_tab, wait }
-import ../helpers { SilentSpeaker, players_pitches }
+import ../helpers { SilentSpeaker, players_pitches, shades }
 import ../music/speaker { Speaker }
 
 with test_tabs, Speaker = SilentSpeaker {}
@@ -21,9 +21,13 @@ test "the quick tweed is counted in at its own pace" {
   expect tab.is_visible("Tapped")
 }
 
-fn shade_count(tab: BrowserTab) -> Int {
-  shades = List.filled_by(12, n => tab.attribute(css(".piece:nth-of-type({n + 1}) .dye"), "fill"))
-  Set.of(shades).size
+fn shade_count(tab: BrowserTab) -> Int { Set.of(shades(tab)).size }
+
+test "each cloth that's offered is a new one" {
+  tab = open_tab("/")
+  first = shades(tab)
+  tab.click(css(".tweed", showing: "Crotal"))
+  expect shades(tab) != first
 }
 
 test "by ear, nothing shows which sections are slack" {
