@@ -129,6 +129,9 @@ pub fn Session.advance(edit self, ms: Size) -> Bool {
     has_ended_beat(self, old self, stroke_by(old @beat_ms(), old @hands))
   }
 
+  // The cloth is seen to slide if, and only if, it has been passed.
+  claim if result { @is_passing == (@waulking.cloth.passes > old @waulking.cloth.passes) }
+
   // A count runs down by one on each beat, and only a new verse starts another.
   claim if result and old @counts_left > 0 { @counts_left == old @counts_left - 1 }
   claim if result and old @is_singing() {
@@ -158,7 +161,7 @@ pub fn Session.break_off(edit self) {
     identical(@waulking, old @waulking)
   }
 
-  claim @counts_left == 4 and @elapsed == 0
+  claim @counts_left == 4 and @elapsed == 0 and not @is_passing
 
   if @elapsed >= landing_ms or @hands != :raised { @end_beat() }
   @elapsed = 0

@@ -103,3 +103,9 @@ test "missed beats aren't counted as kept, and a bolt made by ear is recorded as
   tab.click("By ear alone, with no chalk marks")
   expect tab.texts(css(".best")) == []
 }
+
+test "the advice gives the limit of the next grade up" {
+  expect advice(:dog) == "Bring that down to 50 for another star."
+  expect advice(:sabbath) == "Bring that down to 14 for another star."
+  expect advice(:wedding) == "Mòrag has never seen better."
+}
