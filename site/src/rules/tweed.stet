@@ -17,6 +17,9 @@ pub const quickest_beat_ms = 640
 
 // The song quickens a little with each verse, as the cloth warms and softens.
 pub fn Tweed.beat_ms(self, verses_sung: Size) -> Int {
+  // session.stet counts on this, to leave time for a lean after the latest press.
+  claim result >= quickest_beat_ms
+
   max(quickest_beat_ms, @first_beat_ms - 20 * verses_sung)
 }
 
