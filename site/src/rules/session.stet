@@ -77,7 +77,7 @@ pub fn Session.stroke(self) -> Stroke {
 
 // The cloth with the work that has been done so far in this beat.
 pub fn Session.cloth(self) -> Cloth {
-  claim result.passes == @waulking.cloth.passes
+  claim result.passes == @waulking.cloth.passes and is_nowhere_longer(result, @waulking.cloth)
   claim if @is_singing() and @elapsed >= 220 {
     is_struck(result, @waulking, @stroke())
   } else {
@@ -130,7 +130,9 @@ pub fn Session.advance(edit self, ms: Size) -> Bool {
   }
 
   // The cloth is seen to slide if, and only if, it has been passed.
-  claim if result { @is_passing == (@waulking.cloth.passes > old @waulking.cloth.passes) }
+  claim if result {
+    @is_passing == (@waulking.cloth.passes > old @waulking.cloth.passes)
+  }
 
   // A count runs down by one on each beat, and only a new verse starts another.
   claim if result and old @counts_left > 0 { @counts_left == old @counts_left - 1 }
@@ -143,6 +145,9 @@ pub fn Session.advance(edit self, ms: Size) -> Bool {
 
   overrun = @elapsed + ms - @beat_ms()
   @elapsed = min(@elapsed + ms, @beat_ms())
+
+  // Time passing only lands the beat, or turns a tap into a lean. This step keeps the proof quick.
+  prove is_nowhere_longer(@cloth(), old @cloth())
   if overrun < 0 { return false }
   @end_beat()
   @elapsed = min(overrun, landing_ms)
@@ -180,6 +185,9 @@ spec fn has_ended_beat(after: Session, before: Session, stroke: Stroke) -> Bool 
 }
 
 fn Session.end_beat(edit self) {
+  // The work that has been shown is all kept.
+  claim is_nowhere_longer(@waulking.cloth, old @cloth())
+
   @is_passing = @hands != :raised
   if @counts_left > 0 {
     @counts_left -= 1

@@ -114,7 +114,6 @@ pub fn Waulking.struck_cloth(self, stroke: Stroke) -> Cloth {
   thumps = @neighbors_thumps()
   var struck = @cloth
   for at, thump in thumps {
-    invariant struck.passes == @cloth.passes and is_nowhere_longer(struck, @cloth)
     invariant struck.length_at(0) == @cloth.length_at(0)
     invariant every place in 0..section_count {
       struck.length_at(place) == max(540, @cloth.length_at(place) - force_at(place, thumps[..at]))
