@@ -59,6 +59,17 @@ for (const [offset, verdict] of offsets) {
   });
 }
 
+test("a press is timed by when it's made and let go, even while no frames come", async () => {
+  const steps = [
+    takeSeat,
+    { at: landing(4) - 200, frames: false },
+    { at: landing(4), down: " " },
+    { at: landing(4) + 320, up: " " },
+    { at: landing(4) + 400, frames: true },
+  ];
+  assert.equal((await record({ steps, ms: 4200 })).pad, "Leaned");
+});
+
 test("a thump is heard as soon as it's given, over the leader's humming", async () => {
   const sound = await record({ steps: [takeSeat, { at: 640, down: " " }], ms: 1000 });
   assertHeardAt(onsets(sound, 0.1), [landing(0), 640]);

@@ -2,10 +2,14 @@
 // buffer, and takes over the frames and key presses so that they keep step with the audio's clock.
 // So a recording doesn't depend on how fast the machine is.
 const rate = 48000;
-const frameMs = 16; // Rendering can stop only every 128 samples, and this is six of those.
+
+// Rendering can stop only every 128 samples, and this is five of those. It isn't a whole number of
+// milliseconds, so a clock that drops the fractions will drift.
+const frameMs = 40 / 3;
 
 let context = null;
 let isSuspended = false; // This only notes whether the page has asked for its sound back.
+let hasFrames = true;
 let nowMs = 0;
 const waiting = new Map();
 let frameCount = 0;
@@ -32,8 +36,10 @@ async function drawFrame() {
   await settle();
 }
 
-function takeStep({ click, down, up, tell, suspend }) {
-  if (suspend) {
+function takeStep({ click, down, up, tell, suspend, frames }) {
+  if (frames !== undefined) {
+    hasFrames = frames;
+  } else if (suspend) {
     isSuspended = true;
   } else if (tell) {
     window.dispatchEvent(new Event(tell));
@@ -46,8 +52,8 @@ function takeStep({ click, down, up, tell, suspend }) {
   }
 }
 
-// Takes each step on the first frame from its time, and returns what the page sent to the device,
-// and what the pad said at the end. A browser with no `latencyMs` is one that doesn't report it.
+// Takes the steps in order, each on the first frame from its time. It returns what the page sent to
+// the device, and what the pad said at the end. With no `latencyMs`, the browser doesn't report one.
 window.record = async ({ steps, ms, latencyMs }) => {
   context = new OfflineAudioContext(2, (ms * rate) / 1000, rate);
   if (latencyMs !== undefined) context.outputLatency = latencyMs / 1000;
@@ -57,17 +63,19 @@ window.record = async ({ steps, ms, latencyMs }) => {
 
   let stopped = context.suspend(0);
   const rendered = context.startRendering();
-  for (; nowMs < ms; nowMs += frameMs) {
+  const frames = Math.floor(ms / frameMs);
+  for (let frame = 0; frame < frames; frame++) {
     await stopped;
-    for (const step of steps.filter(({ at }) => nowMs - frameMs < at && at <= nowMs)) {
-      takeStep(step);
+    nowMs = frame * frameMs;
+    while (steps[0]?.at <= nowMs) {
+      takeStep(steps.shift());
       await settle();
     }
 
-    await drawFrame();
+    if (hasFrames) await drawFrame();
 
     // A time is rounded up to the next place where it can stop, so this aims a little short.
-    if (nowMs + frameMs < ms) stopped = context.suspend((nowMs + frameMs - 1) / 1000);
+    if (frame + 1 < frames) stopped = context.suspend((nowMs + frameMs - 1) / 1000);
     await carryOn();
   }
 
