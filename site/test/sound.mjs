@@ -117,8 +117,10 @@ test("Peigi hums on the left, and Kirsty on the right", async () => {
   const sound = await record({ steps: [takeSeat], ms: 6000 });
   const [peigi, kirsty] = [220, 147].map((note) => {
     const near = [-3, -2, -1, 0, 1, 2, 3].map((off) => note + off);
-    const [left, right] = ["left", "right"].map((side) =>
-      Math.hypot(...near.map((hertz) => strength(part(sound, side, 4000, 6000), sound.rate, hertz))));
+    const [left, right] = ["left", "right"].map((side) => {
+      const samples = part(sound, side, 4000, 6000);
+      return Math.hypot(...near.map((hertz) => strength(samples, sound.rate, hertz)));
+    });
     return left / right;
   });
   assert(peigi > 2 && kirsty < 0.5, `left over right is ${peigi} and ${kirsty}`);

@@ -53,7 +53,7 @@ function takeStep({ click, down, up, tell, suspend, frames }) {
 }
 
 // Takes the steps in order, each on the first frame from its time. It returns what the page sent to
-// the device, and what the pad said at the end. With no `latencyMs`, the browser doesn't report one.
+// the device, and what the pad said at the end. With no `latencyMs`, no delay is reported.
 window.record = async ({ steps, ms, latencyMs }) => {
   context = new OfflineAudioContext(2, (ms * rate) / 1000, rate);
   if (latencyMs !== undefined) context.outputLatency = latencyMs / 1000;
