@@ -17,6 +17,15 @@ test "every press is heard, and only a lean squeezes out water" {
   expect heard().count(sound => sound is :squeeze(_)) == 1
 }
 
+test "a lean squeezes out water even if the next frame is in the next beat" {
+  tab = open_at_first_beat()
+  tab.set_frame_rate(1)
+  tab.key_down("space")
+  wait(700ms)
+  expect tab.is_visible("Leaned")
+  expect heard().count(sound => sound is :squeeze(_)) == 1
+}
+
 test "pausing silences the song" {
   tab = open_at_first_beat()
   (sounds, hushes) = (heard().size, Speaker.hush.calls.size)
