@@ -26,6 +26,32 @@ test "a lean squeezes out water even if the next frame is in the next beat" {
   expect heard().count(sound => sound is :squeeze(_)) == 1
 }
 
+// Each press starts on a beat, and may last into the next.
+type HeldMs = Int where 1 <= it <= 860
+type Presses = List<HeldMs> where it.size <= 4
+type FrameRate = Int where 1 <= it <= 20
+
+test "each lean squeezes its own section once, and no tap does, on any screen" (
+  presses: Presses,
+  rate: FrameRate,
+) {
+  set_time_limit(120s)
+  tab = open_at_first_beat()
+  tab.set_frame_rate(rate)
+  var expected = List<Int>()
+  for beat, held in presses {
+    thump(tab, Duration.from_ms(held))
+    if held >= 270 { expected.push(players_pitches()[beat] - 160) }
+  }
+
+  squeezed = heard().filter_map(sound => {
+    :squeeze(it) = sound else return none
+    some(it.tone.cents)
+  })
+
+  expect squeezed == expected
+}
+
 test "pausing silences the song" {
   tab = open_at_first_beat()
   (sounds, hushes) = (heard().size, Speaker.hush.calls.size)
