@@ -94,12 +94,18 @@ fn catch_up(time: F64) {
 }
 
 fn advance(ms: Size) {
-  (was_singing, was_leaning) = (@now.is_singing(), @now.stroke() == :lean)
-  if @now.advance(ms) {
-    Speaker.play(score.beat_cues(@now))
-    if was_singing { notice_idleness() }
-  } else if @now.stroke() == :lean and not was_leaning {
-    Speaker.play([Cue { sound: :squeeze(score.players_thump(@now)) }])
+  before = copy @now
+  is_new_beat = @now.advance(ms)
+  squeeze_if_leaned(before)
+  if not is_new_beat { return }
+  Speaker.play(score.beat_cues(@now))
+  if before.is_singing() { notice_idleness() }
+}
+
+// The tone is worked out from `before`, since the section may have been passed on by now.
+fn squeeze_if_leaned(before: Session) {
+  if @now.leans() > before.leans() {
+    Speaker.play([Cue { sound: :squeeze(score.players_squeeze(before)) }])
   }
 }
 

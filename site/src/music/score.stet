@@ -3,6 +3,7 @@ import ../rules/cloth { Place }
 import ../rules/leader { Verse, beats_in_line }
 import ../rules/neighbors { Neighbor }
 import ../rules/session { Session, count_in_beats, landing_ms }
+import ../rules/tone
 import ../rules/waulking { Stroke, Thump, sounds_like, thump_on }
 import ./tune { Vocable, pitch_of, ticks_in_beat }
 
@@ -59,6 +60,14 @@ pub fn players_thump(now: Session) -> Thump {
   claim if now.hands == :raised { sounds_like(result, now.waulking.cloth) }
 
   thump_on(now.cloth(), 0, Stroke.tap.force)
+}
+
+// The player's section as a lean on this beat leaves it.
+pub fn players_squeeze(now: Session) -> Thump {
+  claim result.place == 0
+  claim result.tone == tone.tone_of(max(540, now.waulking.cloth.length_at(0) - 10))
+
+  thump_on(now.waulking.struck_cloth(:lean), 0, Stroke.lean.force)
 }
 
 // Nobody is exactly with the leader, and those who sit farther from her are later.

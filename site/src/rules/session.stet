@@ -75,6 +75,11 @@ pub fn Session.stroke(self) -> Stroke {
   }
 }
 
+// How many leans the player has given, counting one in this beat.
+pub fn Session.leans(self) -> Int {
+  @waulking.strokes.count(stroke => stroke == :lean) + (if @stroke() == :lean { 1 } else { 0 })
+}
+
 // The cloth with the work that has been done so far in this beat.
 pub fn Session.cloth(self) -> Cloth {
   claim result.passes == @waulking.cloth.passes and is_nowhere_longer(result, @waulking.cloth)
