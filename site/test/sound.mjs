@@ -70,6 +70,20 @@ test("a press is timed by when it's made and let go, even while no frames come",
   assert.equal((await record({ steps, ms: 4200 })).pad, "Leaned");
 });
 
+// Chromium hands over a touch a frame or two after it's made, and later still on a busy page.
+const delayed = (key, madeAt, lag) => ({ ...key, madeAt, at: madeAt + lag });
+
+test("a press that's in time isn't made late by reaching the page after a frame", async () => {
+  const steps = [takeSeat, delayed({ down: " " }, landing(4) + 135, 40)];
+  assert.equal((await record({ steps, ms: 4000 })).pad, "Tapped");
+});
+
+test("a lean isn't cut to a tap by a press that was slow to reach the page", async () => {
+  const at = landing(4);
+  const steps = [takeSeat, delayed({ down: " " }, at, 100), { at: at + 320, up: " " }];
+  assert.equal((await record({ steps, ms: 4200 })).pad, "Leaned");
+});
+
 test("a thump is heard as soon as it's given, over the leader's humming", async () => {
   const sound = await record({ steps: [takeSeat, { at: 640, down: " " }], ms: 1000 });
   assertHeardAt(onsets(sound, 0.1), [landing(0), 640]);

@@ -15,7 +15,8 @@ const waiting = new Map();
 let frameCount = 0;
 
 // The page's clock and the audio's have different origins, as they do in real life.
-performance.now = () => 50_000 + nowMs;
+const originMs = 50_000;
+performance.now = () => originMs + nowMs;
 Object.defineProperty(Event.prototype, "timeStamp", { get: () => performance.now() });
 window.requestAnimationFrame = (callback) => (waiting.set(++frameCount, callback), frameCount);
 window.cancelAnimationFrame = (id) => waiting.delete(id);
@@ -36,7 +37,8 @@ async function drawFrame() {
   await settle();
 }
 
-function takeStep({ click, down, up, tell, suspend, frames }) {
+// A key with a `madeAt` was pressed or let go then, and has only now reached the page.
+function takeStep({ click, down, up, madeAt, tell, suspend, frames }) {
   if (frames !== undefined) {
     hasFrames = frames;
   } else if (suspend) {
@@ -48,6 +50,7 @@ function takeStep({ click, down, up, tell, suspend, frames }) {
     buttons.find((button) => button.textContent.trim() === click).click();
   } else {
     const event = new KeyboardEvent(down ? "keydown" : "keyup", { key: down ?? up, bubbles: true });
+    if (madeAt) Object.defineProperty(event, "timeStamp", { value: originMs + madeAt });
     document.querySelector("main").dispatchEvent(event);
   }
 }
