@@ -84,6 +84,26 @@ test("a lean isn't cut to a tap by a press that was slow to reach the page", asy
   assert.equal((await record({ steps, ms: 4200 })).pad, "Leaned");
 });
 
+// Each beat of the first verse has another mix of a press's time, its length and the two delays.
+test("a press is judged by when it was made, however long it takes to reach the page", async () => {
+  const lags = [[30, 30], [100, 0], [0, 30], [120, 120]];
+  const presses = [-170, -130, 130, 170].flatMap((offset) =>
+    [200, 290].flatMap((held) => lags.map((lag) => ({ offset, held, lag }))));
+  const steps = presses.flatMap(({ offset, held, lag }, beat) => {
+    const at = landing(4 + beat) + offset;
+    const keys = [delayed({ down: " " }, at, lag[0]), delayed({ up: " " }, at + held, lag[1])];
+    return [...keys, { at: landing(4 + beat) + 620, read: true }];
+  });
+
+  const take = { steps: [takeSeat, ...steps], ms: landing(36), hasSamples: false };
+  const { readings } = await record(take);
+  const verdictOf = ({ offset, held }) => {
+    if (Math.abs(offset) > 150) return offset < 0 ? "Too early" : "Too late";
+    return held >= 270 ? "Leaned" : "Tapped";
+  };
+  assert.deepEqual(presses.filter((press, beat) => readings[beat] !== verdictOf(press)), []);
+});
+
 test("a thump is heard as soon as it's given, over the leader's humming", async () => {
   const sound = await record({ steps: [takeSeat, { at: 640, down: " " }], ms: 1000 });
   assertHeardAt(onsets(sound, 0.1), [landing(0), 640]);

@@ -13,6 +13,7 @@ let hasFrames = true;
 let nowMs = 0;
 const waiting = new Map();
 let frameCount = 0;
+const readings = [];
 
 // The page's clock and the audio's have different origins, as they do in real life.
 const originMs = 50_000;
@@ -37,10 +38,14 @@ async function drawFrame() {
   await settle();
 }
 
+const readPad = () => document.querySelector(".pad strong")?.textContent;
+
 // A key with a `madeAt` was pressed or let go then, and has only now reached the page.
-function takeStep({ click, down, up, madeAt, tell, suspend, frames }) {
+function takeStep({ click, down, up, madeAt, tell, suspend, frames, read }) {
   if (frames !== undefined) {
     hasFrames = frames;
+  } else if (read) {
+    readings.push(readPad());
   } else if (suspend) {
     isSuspended = true;
   } else if (tell) {
@@ -56,8 +61,9 @@ function takeStep({ click, down, up, madeAt, tell, suspend, frames }) {
 }
 
 // Takes the steps in order, each on the first frame from its time. It returns what the page sent to
-// the device, and what the pad said at the end. With no `latencyMs`, no delay is reported.
-window.record = async ({ steps, ms, latencyMs }) => {
+// the device, and what the pad said at each `read` and at the end. With no `latencyMs`, no delay is
+// reported. A long take can save time by leaving out the samples.
+window.record = async ({ steps, ms, latencyMs, hasSamples = true }) => {
   context = new OfflineAudioContext(2, (ms * rate) / 1000, rate);
   if (latencyMs !== undefined) context.outputLatency = latencyMs / 1000;
   const carryOn = context.resume.bind(context);
@@ -83,7 +89,6 @@ window.record = async ({ steps, ms, latencyMs }) => {
   }
 
   const sound = await rendered;
-  const [left, right] = [0, 1].map((channel) => [...sound.getChannelData(channel)]);
-  const pad = document.querySelector(".pad strong")?.textContent;
-  return { rate, left, right, pad, isSuspended };
+  const [left, right] = hasSamples ? [0, 1].map((side) => [...sound.getChannelData(side)]) : [];
+  return { rate, left, right, readings, pad: readPad(), isSuspended };
 };

@@ -94,13 +94,14 @@ pub fn Session.cloth(self) -> Cloth {
 }
 
 // Returns none if the press is beside the point, since nobody's singing or the beat has been kept.
-pub fn Session.press(edit self) -> Timing? {
+// `lag` is how long ago it was made.
+pub fn Session.press(edit self, lag: Size = 0) -> Timing? {
   claim identical(@waulking, old @waulking)
 
   // The first press within 150 ms of the landing keeps the beat, and no other changes anything.
-  spec is_in_time = old @is_singing() and (old @elapsed - 220).abs() <= 150
+  spec is_in_time = old @is_singing() and (old @elapsed - lag - 220).abs() <= 150
   claim (result == :on_beat) == (is_in_time and old @hands == :raised)
-  claim @hands == if result == :on_beat { Hands.pressing(@elapsed) } else { old @hands }
+  claim @hands == if result == :on_beat { Hands.pressing(@elapsed - lag) } else { old @hands }
   claim identical(self, Session { ..old self, hands: @hands })
 
   if not @is_singing() { return none }
