@@ -73,7 +73,7 @@ pub fn press(input: Input, time: F64) {
   if @phase != :playing { return }
   @idle_beats = 0
   Speaker.play([Cue { sound: :thump(score.players_thump(@now)) }])
-  judged = @now.press() else return
+  judged = @now.press(lag: lag_of(time)) else return
   @timing = judged
   if judged == :on_beat { @holder = input }
 }
@@ -81,8 +81,13 @@ pub fn press(input: Input, time: F64) {
 pub fn release(input: Input, time: F64) {
   if @holder != input { return }
   catch_up(time)
-  @now.release()
+  before = copy @now
+  @now.release(lag: lag_of(time))
+  squeeze_if_leaned(before)
 }
+
+// How far the frames have run ahead of an event. A touch is usually a frame or two behind them.
+fn lag_of(time: F64) -> Size { ((@clock else time) - time).to_int_clamped(0, 1000) }
 
 // Presses call this as well as frames, so that a slow screen doesn't make a player late.
 fn catch_up(time: F64) {

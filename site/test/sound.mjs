@@ -84,6 +84,18 @@ test("a lean isn't cut to a tap by a press that was slow to reach the page", asy
   assert.equal((await record({ steps, ms: 4200 })).pad, "Leaned");
 });
 
+test("a lean that isn't known until it's let go squeezes out water then", async () => {
+  const at = landing(4);
+  const holdFor = (held) => {
+    const keys = [delayed({ down: " " }, at, 100), delayed({ up: " " }, at + held, 320 - held)];
+    return record({ steps: [takeSeat, ...keys], ms: 4300 });
+  };
+  const [tap, lean] = [await holdFor(200), await holdFor(320)];
+  const left = lean.left.map((sample, index) => sample - tap.left[index]);
+  const squeeze = { rate: lean.rate, left, right: [] };
+  assert(peak(squeeze, 0, at + 320) < 0.001 && peak(squeeze, at + 320, at + 420) > 0.1);
+});
+
 // Each beat of the first verse has another mix of a press's time, its length and the two delays.
 test("a press is judged by when it was made, however long it takes to reach the page", async () => {
   const lags = [[30, 30], [100, 0], [0, 30], [120, 120]];

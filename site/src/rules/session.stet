@@ -2,6 +2,9 @@
 //
 // A beat begins as the cloth starts to move, and lands a little later, when everyone thumps. It's
 // played out on the cloth as it ends, by when any press is known to be a tap or a lean.
+//
+// A press or a release can reach the page after a later frame has. Its `lag` is how long before the
+// session's present time it really happened.
 import ./cloth { Cloth, is_nowhere_longer }
 import ./tweed { Tweed, quickest_beat_ms }
 import ./waulking { Stroke, Waulking, is_played, is_struck }
@@ -16,8 +19,9 @@ claim landing_ms + leeway_ms + lean_ms <= quickest_beat_ms
 
 pub type Timing = early | on_beat | late
 
-// What the player's hands have done in this beat.
-pub type Hands = raised | pressing(since: Int) | lifted(Stroke)
+// What the player's hands have done in this beat. A press that isn't let go is shown as a lean from
+// `leans_at`, which allows for its release being as slow to arrive as it was itself.
+pub type Hands = raised | pressing(since: Int, leans_at: Int) | lifted(Stroke)
 
 // `counts_left` is how many beats, with this one, the leader has still to count before the singing.
 // `is_passing` says whether this beat began with a pass.
@@ -32,7 +36,9 @@ pub type Session {
 }
   // A beat is only ever kept while it's being sung, and by a press that was in time.
   claim @hands == :raised or (@counts_left == 0 and @waulking.verse is not none)
-  claim if @hands is :pressing(since) { (since - 220).abs() <= 150 and since <= @elapsed }
+  claim if @hands is :pressing(since, _) { (since - 220).abs() <= 150 and since <= @elapsed }
+  // A press is never shown as a lean in under 270 ms, and is one if it outlasts its beat.
+  claim if @hands is :pressing(since, leans_at) { since + 270 <= leans_at <= @beat_ms() }
   claim @hands != :lifted(:miss)
   // No section is ever longer than it was woven, or than it was shown a moment ago.
   claim is_nowhere_longer(@waulking.cloth, @woven)
@@ -60,8 +66,8 @@ pub fn Session.is_singing(self) -> Bool {
 // The stroke that these hands have given, by this time in the beat.
 spec fn stroke_by(time: Int, hands: Hands) -> Stroke {
   if hands is :lifted(stroke) { return stroke }
-  :pressing(since) = hands else return :miss
-  if time < since + 270 { :tap } else { :lean }
+  :pressing(_, leans_at) = hands else return :miss
+  if time < leans_at { :tap } else { :lean }
 }
 
 // What this beat would count as, if it ended now.
@@ -70,7 +76,7 @@ pub fn Session.stroke(self) -> Stroke {
 
   match @hands {
     :raised => :miss
-    :pressing(since) => if @elapsed - since >= lean_ms { :lean } else { :tap }
+    :pressing(_, leans_at) => if @elapsed >= leans_at { :lean } else { :tap }
     :lifted(stroke) => stroke
   }
 }
@@ -94,33 +100,43 @@ pub fn Session.cloth(self) -> Cloth {
 }
 
 // Returns none if the press is beside the point, since nobody's singing or the beat has been kept.
-// `lag` is how long ago it was made.
 pub fn Session.press(edit self, lag: Size = 0) -> Timing? {
   claim identical(@waulking, old @waulking)
 
   // The first press within 150 ms of the landing keeps the beat, and no other changes anything.
   spec is_in_time = old @is_singing() and (old @elapsed - lag - 220).abs() <= 150
   claim (result == :on_beat) == (is_in_time and old @hands == :raised)
-  claim @hands == if result == :on_beat { Hands.pressing(@elapsed - lag) } else { old @hands }
+  claim if result == :on_beat {
+    @hands == :pressing(@elapsed - lag, min(@elapsed + 270, @beat_ms()))
+  } else {
+    @hands == old @hands
+  }
+
   claim identical(self, Session { ..old self, hands: @hands })
 
   if not @is_singing() { return none }
-  lateness = @elapsed - landing_ms
+  made_at = @elapsed - lag
+  lateness = made_at - landing_ms
   if lateness < -leeway_ms or lateness > @beat_ms() / 2 { return :early }
   if @hands != :raised { return none }
   if lateness > leeway_ms { return :late }
-  @hands = :pressing(@elapsed)
+  @hands = :pressing(made_at, min(@elapsed + lean_ms, @beat_ms()))
   :on_beat
 }
 
-pub fn Session.release(edit self) {
+pub fn Session.release(edit self, lag: Size = 0) {
   claim identical(@waulking, old @waulking)
 
-  // Letting go settles the stroke as what it has been so far.
-  claim @hands is not :pressing(_) and @stroke() == old @stroke()
+  // A press that was held for 270 ms is a lean. Any other stays as it has been shown, since the
+  // cloth can't grow back.
+  spec is_long = old @hands is :pressing(since, _) and old @elapsed - lag - since >= 270
+  claim @hands is not :pressing(_, _)
+  claim @stroke() == if is_long { Stroke.lean } else { old @stroke() }
   claim identical(self, Session { ..old self, hands: @hands })
 
-  if @hands is :pressing(_) { @hands = :lifted(@stroke()) }
+  :pressing(since, _) = @hands else return
+  held = @elapsed - lag - since
+  @hands = :lifted(if held >= lean_ms { :lean } else { @stroke() })
 }
 
 // Returns true if a new beat has begun. However long the page has stalled, only one beat ends.

@@ -33,6 +33,25 @@ test "a press becomes a lean after 270 ms" {
   expect session.waulking.strokes == [stroke]
 }
 
+test "a press that's slow to arrive is timed from when it was made to when it was let go" {
+  (held, stroke) = each((269, Stroke.tap), (270, Stroke.lean))
+  var session = at_first_beat()
+  _ = session.advance(370 + 100)
+  expect session.press(lag: 100) == :on_beat
+  _ = session.advance(held - 100 + 30)
+  session.release(lag: 30)
+  expect session.stroke() == stroke
+}
+
+test "a lean that has been shown stands, even if it turns out to have been let go sooner" {
+  var session = at_first_beat()
+  _ = session.advance(220)
+  _ = session.press()
+  _ = session.advance(270)
+  session.release(lag: 100)
+  expect session.stroke() == :lean
+}
+
 test "a second press in a beat changes nothing" {
   var session = at_first_beat()
   _ = session.advance(100)
@@ -74,7 +93,7 @@ test "breaking off before a beat lands doesn't lose it" {
   expect session.waulking.strokes.is_empty() and session.counts_left == 4
 }
 
-type Step = wait(u8) | stall | press | release | break_off
+type Step = wait(u8) | stall | press(u8) | release(u8) | break_off
 
 test "the cloth that's shown never grows or jumps, whatever the player does" (steps: List<Step>) {
   var session = at_first_beat()
@@ -83,8 +102,8 @@ test "the cloth that's shown never grows or jumps, whatever the player does" (st
     match step {
       :wait(ms) => _ = session.advance(ms)
       :stall => _ = session.advance(5000)
-      :press => _ = session.press()
-      :release => session.release()
+      :press(lag) => _ = session.press(lag: lag)
+      :release(lag) => session.release(lag: lag)
       :break_off => session.break_off()
     }
 

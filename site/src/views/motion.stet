@@ -1,5 +1,5 @@
 // Where things are, part of the way through a beat.
-import ../rules/session { Session, landing_ms, lean_ms }
+import ../rules/session { Session, landing_ms }
 
 // How far `time` is from `start` to `end`, from 0 to 1.
 pub fn fraction(time: Int, start: Int, end: Int) -> F64 {
@@ -44,7 +44,7 @@ pub fn until_landing(now: Session) -> F64 {
 // How near the player's press is to being a lean, from 0 to 1.
 pub fn leaning(now: Session) -> F64 {
   match now.hands {
-    :pressing(since) => fraction(now.elapsed, since, since + lean_ms)
+    :pressing(since, leans_at) => fraction(now.elapsed, since, leans_at)
     :lifted(:lean) => 1.0
     :lifted(_) | :raised => 0.0
   }

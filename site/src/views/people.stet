@@ -33,7 +33,7 @@ pub view People(now: Session) {
 }
 
 fn players_lift(now: Session) -> F64 {
-  if now.hands is not :pressing(_) { 0.9 } else if now.stroke() == :lean { -0.6 } else { 0.0 }
+  if now.hands is not :pressing(_, _) { 0.9 } else if now.stroke() == :lean { -0.6 } else { 0.0 }
 }
 
 view Person(place: Place, dress: Dress, sway: F64, lift: F64) {
