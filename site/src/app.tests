@@ -117,6 +117,22 @@ test "the table calls out a mistake, and is quiet while time is kept" {
   expect tab.texts(css(".callout")) == ["Too late"]
 }
 
+test "a missed beat is called out, even after tapping along with the count" {
+  set_time_limit(120s)
+  tab = open_at_first_beat()
+  tab.set_frame_rate(2)
+  for _ in 0..32 { thump(tab, 80ms) }
+
+  // The second verse's beats last 860 ms.
+  for _ in 0..4 {
+    tab.press("space")
+    wait(860ms)
+  }
+
+  wait(860ms)
+  expect tab.texts(css(".pad strong, .callout")) == ["Thump on the beat", "Thump on the beat"]
+}
+
 test "the table and the pad both fit a phone" {
   tab = open_tab("/")
   tab.resize(360, 740)
