@@ -36,6 +36,11 @@ var idle_beats = 0
 tested claim @phase != :measured or @now.is_over()
 tested claim @phase != :welcome or @now.waulking.strokes.is_empty()
 
+// The player is never told that they're keeping time when the latest beat was missed.
+tested claim if @phase == :playing and @timing == :on_beat {
+  @now.hands != :raised or @now.waulking.strokes.last() is some(:tap | :lean)
+}
+
 fn new_seed() -> u32 { u32(Random.below(1 << 32)) }
 
 pub fn play() {
