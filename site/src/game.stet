@@ -20,7 +20,7 @@ pub var now = Session(:crotal, new_seed())
 // Whether the differences between sections are hidden from the eye.
 pub var is_by_ear = false
 
-// How the latest press was timed, until a beat goes by without one.
+// How the latest press was timed, until a count or a beat without one has gone by.
 pub var timing: Timing? = none
 
 // What the player last kept a beat with. Letting go of anything else doesn't end a lean.
@@ -109,7 +109,7 @@ fn advance(ms: Size) {
   squeeze_if_leaned(before)
   if not is_new_beat { return }
   Speaker.play(score.beat_cues(@now))
-  if before.is_singing() { notice_idleness() }
+  if before.is_singing() { notice_idleness() } else { @timing = none }
 }
 
 // The tone is worked out from `before`, since the section may have been passed on by now.
