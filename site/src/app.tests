@@ -143,6 +143,15 @@ test "the table and the pad both fit a phone" {
   expect not tab.overflows_horizontally(css("html"))
 }
 
+test "the table comes back into view after a pause on a short phone" {
+  tab = open_tab("/")
+  tab.resize(375, 553)
+  tab.click("Take your seat")
+  tab.click("Pause")
+  tab.click("Carry on")
+  expect tab.bounding_box(css(".scene")).y >= 0.0
+}
+
 test "the second verse has a line for each 15 cm that's said to be left" {
   tab = open_at_first_beat()
   tab.set_frame_rate(4)
