@@ -152,6 +152,23 @@ test "the table comes back into view after a pause on a short phone" {
   expect tab.bounding_box(css(".scene")).y >= 0.0
 }
 
+test "however the song is started, the whole table is in view, on any screen" {
+  set_time_limit(120s)
+  (width, height) = each((320, 568), (390, 664), (568, 320), (844, 340), (1280, 800))
+  tab = open_tab("/")
+  tab.set_frame_rate(2)
+  tab.resize(width, height)
+  for button in ["Take your seat", "Carry on", "Start over", "Take your seat"] {
+    if tab.is_visible("Thump") { tab.press("escape") }
+    tab.scroll_by(css("h1"), 0.0, 2000.0)
+    tab.click(button)
+    if tab.is_visible("Thump") {
+      scene = tab.bounding_box(css(".scene"))
+      expect scene.y >= 0.0 and scene.y + scene.height <= F64(height)
+    }
+  }
+}
+
 test "the second verse has a line for each 15 cm that's said to be left" {
   tab = open_at_first_beat()
   tab.set_frame_rate(4)
