@@ -50,6 +50,9 @@ pub fn play() {
   @phase = :playing
   Speaker.hush()
   Speaker.play(score.beat_cues(@now))
+
+  // On a phone, the table may have been scrolled out of sight to reach the button.
+  Window.scroll("html", 0, 0)
 }
 
 pub fn pause() {

@@ -42,15 +42,8 @@ pub view Welcome() {
       />
       "By ear alone, with no chalk marks"
     </label>
-    <button class="primary" on.click={take_seat()}>"Take your seat"</button>
+    <button class="primary" on.click={game.play()}>"Take your seat"</button>
   </section>
-}
-
-fn take_seat() {
-  game.play()
-
-  // On a phone, the table has been scrolled out of sight to reach the button.
-  Window.scroll("html", 0, 0)
 }
 
 view TweedButton(choice: Tweed) {
