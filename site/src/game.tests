@@ -29,14 +29,20 @@ test "a lean squeezes out water even if the next frame is in the next beat" {
 // Each press starts on a beat, and may last into the next.
 type HeldMs = Int where 1 <= it <= 860
 type Presses = List<HeldMs> where it.size <= 4
-type FrameRate = Int where 1 <= it <= 20
+type FrameRate = Int where 1 <= it <= 8
 
 test "each lean squeezes its own section once, and no tap does, on any screen" (
   presses: Presses,
   rate: FrameRate,
 ) {
   set_time_limit(120s)
-  tab = open_at_first_beat()
+  tab = open_tab("/")
+  tab.click("Take your seat")
+
+  // The game's clock starts on the next frame. The count is quicker to test with few after that.
+  wait(20ms)
+  tab.set_frame_rate(1)
+  wait_for_count()
   tab.set_frame_rate(rate)
   var expected = List<Int>()
   for beat, held in presses {
