@@ -93,6 +93,19 @@ test "leaving the tab pauses the song, and starting over brings a fresh cloth" {
   expect tab.is_visible("Take your seat") and turn(tab) == "rotate(0)"
 }
 
+test "a thump that's meant for the pad doesn't start over when the song has just paused" {
+  set_time_limit(120s)
+  tab = open_at_first_beat()
+  thump(tab, 80ms)
+  pad = tab.bounding_box("Thump")
+  tab.point_at("Thump", 0.6 * pad.width, 0.7 * pad.height)
+  tab.press("escape")
+  wait(500ms)
+  tab.pointer_down()
+  tab.pointer_up()
+  expect not tab.is_visible("Take your seat") and turn(tab) == "rotate(30)"
+}
+
 test "the syllables follow the song" {
   tab = open_at_first_beat()
   expect tab.texts(css(".syllables small, .syllables .current")) == ["Mòrag", "hì", "ri"]
