@@ -106,6 +106,25 @@ test "a thump that's meant for the pad doesn't start over when the song has just
   expect not tab.is_visible("Take your seat") and turn(tab) == "rotate(30)"
 }
 
+test "however the song pauses, nothing but carrying on can be pressed until the tapping stops" {
+  way = each("Pause", "Escape", "leaving", "idling")
+  tab = open_at_first_beat()
+  match way {
+    "Pause" => tab.click("Pause")
+    "Escape" => tab.press("escape")
+    "leaving" => {
+      tab.hide()
+      tab.show()
+    }
+    else => wait(8 * 880ms - 200ms)
+  }
+
+  wait(1400ms)
+  expect tab.texts(css("button:enabled")) == ["Carry on"]
+  wait(200ms)
+  expect tab.texts(css("button:enabled")) == ["Carry on", "Start over"]
+}
+
 test "the syllables follow the song" {
   tab = open_at_first_beat()
   expect tab.texts(css(".syllables small, .syllables .current")) == ["Mòrag", "hì", "ri"]
