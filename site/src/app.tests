@@ -89,6 +89,7 @@ test "leaving the tab pauses the song, and starting over brings a fresh cloth" {
   thump(tab, 80ms)
   tab.hide()
   tab.show()
+  wait(1500ms)
   tab.click("Start over")
   expect tab.is_visible("Take your seat") and turn(tab) == "rotate(0)"
 }
@@ -192,6 +193,7 @@ test "however the song is started, the whole table is in view, on any screen" {
   tab.resize(width, height)
   for button in ["Take your seat", "Carry on", "Start over", "Take your seat"] {
     if tab.is_visible("Thump") { tab.press("escape") }
+    wait(1500ms)
     tab.scroll_by(css("h1"), 0.0, 2000.0)
     tab.click(button)
     if tab.is_visible("Thump") {

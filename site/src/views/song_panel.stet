@@ -81,11 +81,19 @@ view Pad() {
 }
 
 view Waiting() {
+  var may_start_over = false
+
+  // These buttons take the pad's place, where the player may still be tapping.
+  task let_hands_stop {
+    await sleep(1500ms)
+    @may_start_over = true
+  }
+
   <div class="pad">
     <strong>"The circle waits for you"</strong>
     <div class="row">
       <button class="primary" autofocus on.click={game.play()}>"Carry on"</button>
-      <button on.click={game.start_over()}>"Start over"</button>
+      <button disabled={not @may_start_over} on.click={game.start_over()}>"Start over"</button>
     </div>
   </div>
 }
