@@ -34,7 +34,7 @@ var fader: GainNode? = none
 
 fn play_cues(cues: [Cue]) {
   // If the browser has sound, each cue is started once, with its own clip and at its own time.
-  claim start.calls.size == cues.size or sending_time never called
+  claim start.calls.size == cues.size or has_sound returned false
   claim before start(_, clip, _, time) {
     cue = cues[start.calls.size]
     identical(clip, mix.clip_of(cue.sound))
@@ -42,7 +42,7 @@ fn play_cues(cues: [Cue]) {
       and identical(time, time_after(now, cue.delay_ms))
   }
 
-  if @room is none and window.supports("AudioContext") { @room = new_room() }
+  if @room is none and has_sound() { @room = new_room() }
   Room { context, input } = @room else return
   wake(context)
   output = @fader else GainNode(context)
@@ -54,6 +54,8 @@ fn play_cues(cues: [Cue]) {
     start(context, mix.clip_of(cue.sound), output, time_after(now, cue.delay_ms))
   }
 }
+
+fn has_sound() -> Bool { window.supports("AudioContext") }
 
 // When a sound had to be started to be heard now. Sounds are sent early by as long as the device
 // takes to play them.
