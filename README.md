@@ -9,12 +9,22 @@ A rhythm game about waulking, the Hebridean way of shrinking new tweed by thumpi
 
 It's written in Stet, whose pages are experimental. It has only been tried in Chromium.
 
+## Open questions for the owner
+
+The spec doesn't settle these.
+
+1. **Should the game work with very slow headphones?** The song is sent early to allow for a device's delay, but by about 200 ms at most. With a delay of 300 ms the beat is heard about 90 ms late, and with 400 ms a press that's in time by ear is "Too late". Your own thump always lags by the whole delay. The page could warn of that, or judge later and slow the song to leave room for a lean.
+2. **Can a lean be taken back?** If a tap's release is slow to reach a busy page, the tap may already have been shown and heard as a lean. It then stays one, and takes 10 mm, since no section may be seen to grow. The alternative is to show a lean's work only once it's let go.
+3. **Should a song outlast a reload?** Only the bests are saved, so reloading loses the song in progress, or the measured bolt, with no warning.
+4. **Should turning on "By ear alone" bring a new cloth?** It keeps the one whose chalk marks were just on show, and the result still counts as a best by ear.
+5. **Should a lean pass the cloth?** It does, as a tap does. The spec could also mean that it holds the section back for a beat.
+
 ## How to play
 
 - **Tap** Space, the table or the pad within 150 ms of the beat, to pass the cloth. If you miss, it stays where it is, and the neighbors pound the same sections again.
 - **Hold** for 270 ms to lean. That passes the cloth too, and takes 10 mm from your section where a tap takes 1.
 - **Listen.** Slack cloth rings and tight cloth thuds. Chalk marks compare each section with the average, unless you play by ear alone.
-- **Pause** with Escape. The circle also waits if you leave the window, or press nothing for about eight beats.
+- **Pause** with Escape. The circle also waits if you leave the window, or press nothing for about eight beats. "Start over" is off for the first second and a half, so that a stray thump can't lose the cloth.
 
 A song takes about a minute and a half. The bolt is then measured, and graded by how much its longest and shortest sections differ. There are three tweeds, each with its own pace and musical mode, and the browser remembers your best for each.
 
@@ -31,13 +41,15 @@ The cloth:
 
 Your presses:
 
-- The first press within 150 ms of a sung beat keeps it, and no other does. It's a lean if it's held for 270 ms, and the beat is played with that stroke. Which presses reach the game, and the times that they're given, are only tested.
+- The first press that's made within 150 ms of a sung beat keeps it, and no other does. That holds even if it's slow to reach the game, as long as the beat hasn't ended.
+- It's a lean if it's let go after 270 ms or more, or is still held as the beat ends. Otherwise, or at a pause, it's played as it has been shown, and it's never shown as a lean in under 270 ms.
+- Which presses reach the game, and working out when they were made, are only tested.
 
 The sound:
 
 - Each thump in the song is given the tone of the section at its place, and its samples are made from that tone alone. A tighter section's tone always asks for a lower, duller and shorter sound. That the samples then sound so is only tested.
-- A beat's sounds include every thump that the neighbors give, once each, or one knock during a count. They're due within 16 ms after the moment that presses are judged by. That the page sends those sounds on every beat, and your thump on every press, is only tested.
-- Once the speaker has a browser's sound to play on, it starts each sound that it's sent once, after the delay that was asked for. The exception is its first 120 ms, when sounds wait for the limiter to open. This proof relies on Stet's experimental model of a page, and stops short of Web Audio's own calls.
+- A beat's sounds include every thump that the neighbors give, once each, or one knock during a count. They're due within 16 ms after the moment that presses are judged by. That the page sends those sounds on every beat, your thump on every press and a squeeze on every lean, is only tested.
+- Unless the browser says that it has no sound, the speaker starts each sound that it's sent once. It asks for each to start after its own delay, less the device's, though that time may already have gone by. The timing isn't proved for its first 120 ms plus the device's delay, when sounds may wait for the limiter to open. This proof relies on Stet's experimental model of a page, and stops short of Web Audio's own calls.
 
 The leader:
 
@@ -50,8 +62,8 @@ The measuring:
 
 ### Only tested
 
-- **game.stet, which joins the rules to the keys, the clock and the speaker.** One test replays all the sounds of a song on a plain model of the table, and has to arrive at the bolt that's measured. Others cover the mouse, fingers and pauses.
-- **What reaches the device.** site/test/sound.mjs plays the built page into a recording, on a clock of its own. It checks that the beat that's heard is the one that's judged, that a pause brings silence, and the allowance for a device's delay, a thump's pitch, the panning, and that nothing clips.
+- **game.stet, which joins the rules to the keys, the clock and the speaker.** One test replays all the sounds of a song on a plain model of the table, and has to arrive at the bolt that's measured. Others cover the mouse, fingers, pauses and small screens, and that a missed beat is never reported as kept.
+- **What reaches the device.** site/test/sound.mjs plays the built page into a recording, on a clock of its own. It checks that the beat that's heard is the one that's judged, that a press is timed by when it was made, that a pause brings silence, and the allowance for a device's delay, a thump's pitch, the panning, and that nothing clips.
 - The tune and the singing, the mix, the weaving, the grades and the saved bests.
 - That the figures and drawings agree with the cloth.
 - That the game can be won by ear. One test earns five stars from nothing but the pitch of its own thumps.
@@ -60,7 +72,7 @@ No rule above rests on a check at run time. Stet still guards any index or sum t
 
 ### Not checked
 
-Nobody has judged the sound by ear, and the recordings can't show whether a slow device keeps up. The song is sent early to allow for a device's delay, by up to about 200 ms. Your own thump can't be, so wireless headphones will make it lag.
+Nobody has judged the sound by ear, or played on a real phone. No test shows whether a slow device keeps up. In a trial with Chromium slowed eight times, it kept every beat, though a few sounded up to 130 ms late. Slowed twenty times, its sound fell half a beat behind.
 
 ## The code
 
