@@ -102,3 +102,13 @@ export async function openRecorder(site) {
 
   return { record, close };
 }
+
+// When each sound in a recording that's louder than `level` begins, in milliseconds.
+export function onsets(sound, level) {
+  const times = [];
+  sound.left.forEach((sample, at) => {
+    const time = (1000 * at) / sound.rate;
+    if (Math.abs(sample) > level && time > (times.at(-1) ?? -Infinity) + 100) times.push(time);
+  });
+  return times;
+}

@@ -3,7 +3,7 @@
 // what checks speaker.stet's use of Web Audio. Times are in milliseconds.
 import assert from "node:assert/strict";
 import { after, test } from "node:test";
-import { openRecorder } from "./recorder.mjs";
+import { onsets, openRecorder } from "./recorder.mjs";
 
 const { record, close } = await openRecorder(process.env.SITE);
 after(close);
@@ -18,16 +18,6 @@ const part = (sound, side, from, to) =>
 const peak = (sound, from, to) =>
   [...part(sound, "left", from, to), ...part(sound, "right", from, to)]
     .reduce((most, sample) => Math.max(most, Math.abs(sample)), 0);
-
-// When each sound that's louder than `level` begins.
-function onsets(sound, level) {
-  const times = [];
-  sound.left.forEach((sample, at) => {
-    const time = (1000 * at) / sound.rate;
-    if (Math.abs(sample) > level && time > (times.at(-1) ?? -Infinity) + 100) times.push(time);
-  });
-  return times;
-}
 
 // The game's clock starts on the frame after a click, and the limiter delays a sound by 6 ms.
 function assertHeardAt(heard, times) {
