@@ -14,8 +14,8 @@ const press = (at, held = 0) => [{ at, down: " " }, { at: at + held, up: " " }];
 // Listens to a count that starts at `from`, on a device whose delay has settled at `delay`. It gives
 // the last three knocks as they're heard, and when they lead the ear to expect each sung beat.
 async function hearCount(take, delay, from = 0) {
-  const sound = await record({ ...take, ms: from + 3300 });
-  const knocks = onsets(sound, 0.1).slice(-3).map((sent) => sent + delay);
+  const sent = onsets(await record({ ...take, ms: from + 3000 }), 0.1);
+  const knocks = sent.filter((time) => time >= from).slice(1, 4).map((time) => time + delay);
   const beatMs = (knocks[2] - knocks[0]) / 2;
   return { knocks, beatMs, sungBeat: (beat) => knocks[2] + (beat + 1) * beatMs };
 }
@@ -39,5 +39,44 @@ for (const latencyMs of [400, 300]) {
     }
 
     assert.deepEqual(said, verdicts);
+  });
+}
+
+// Each of these gives the steps that bring a device to a delay, and when the count then starts.
+const ways = {
+  "from the start": (latencyMs) => [[{ at: 0, latencyMs }, takeSeat], 0],
+  "once sound has begun": (latencyMs) => [[takeSeat, { at: 200, latencyMs }], 0],
+  "late in the count's first beat": (latencyMs) =>
+    [[{ at: 0, latencyMs: 400 - latencyMs }, takeSeat, { at: 680, latencyMs }], 0],
+  "after a pause": (latencyMs) => {
+    const before = [{ at: 0, latencyMs: 400 - latencyMs }, takeSeat, { at: 1000, down: "Escape" }];
+    return [[...before, { at: 1100, latencyMs }, { at: 1200, click: "Carry on" }], 1200];
+  },
+};
+
+const tweeds = [["Minch", 700], ["Crotal", 880], ["Heather", 780]];
+
+// Each delay gets another pairing of a tweed and a way, so that all twelve are tried.
+const delays = [400, 0, 201, 400, 150, 380, 330, 200, 360, 235, 290, 0];
+for (const [row, delay] of delays.entries()) {
+  const [tweed, usualBeatMs] = tweeds[row % 3];
+  const [way, stepsFor] = Object.entries(ways)[row % 4];
+  test(`${tweed} keeps time by ear, with a delay of ${delay} that's reported ${way}`, async () => {
+    const [start, from] = stepsFor(delay);
+    const steps = [{ at: 0, click: tweed }, ...start];
+    const slowest = delay <= 200 ? usualBeatMs : Math.max(usualBeatMs, delay + 450);
+    const { knocks, beatMs, sungBeat } = await hearCount({ steps }, delay, from);
+    assert(usualBeatMs - 1 <= beatMs && beatMs <= slowest + 1, `a beat lasts ${beatMs}`);
+
+    // These are as near the ends of the 150 ms as the 25 ms allow. A key waits for a frame, too.
+    steps.push(...press(sungBeat(0) - 125, 200), { at: sungBeat(0) + 300, read: true });
+    steps.push(...press(sungBeat(1) + 110, 290), { at: sungBeat(1) + 420, read: true });
+    const take = { steps, ms: sungBeat(1) + 460, hasSamples: false };
+    const { readings, ringClosings } = await record(take);
+    assert.deepEqual(readings, ["Tapped", "Leaned"]);
+
+    const heard = [...knocks, sungBeat(0), sungBeat(1)];
+    const gaps = ringClosings.slice(-5).map((time, beat) => time - heard[beat]);
+    assert(gaps.length === 5 && gaps.every((gap) => Math.abs(gap) <= 25), `the ring is off: ${gaps}`);
   });
 }

@@ -14,6 +14,8 @@ let nowMs = 0;
 const waiting = new Map();
 let frameCount = 0;
 const readings = [];
+const ringClosings = [];
+let ringRadius = Infinity;
 
 // The page's clock and the audio's have different origins, as they do in real life.
 const originMs = 50_000;
@@ -40,10 +42,20 @@ async function drawFrame() {
 
 const readPad = () => document.querySelector(".pad strong")?.textContent;
 
+// The ring shrinks until it closes, and is then wide again.
+function watchRing() {
+  const ring = document.querySelector(".scene circle[opacity]:not(.splash)");
+  const radius = Number(ring?.getAttribute("r"));
+  if (ringRadius < 22 && radius > 70) ringClosings.push(nowMs);
+  ringRadius = radius;
+}
+
 // A key with a `madeAt` was pressed or let go then, and has only now reached the page.
-function takeStep({ click, down, up, madeAt, tell, suspend, frames, read }) {
+function takeStep({ click, down, up, madeAt, tell, suspend, frames, latencyMs, read }) {
   if (frames !== undefined) {
     hasFrames = frames;
+  } else if (latencyMs !== undefined) {
+    context.outputLatency = latencyMs / 1000;
   } else if (read) {
     readings.push(readPad());
   } else if (suspend) {
@@ -52,7 +64,7 @@ function takeStep({ click, down, up, madeAt, tell, suspend, frames, read }) {
     window.dispatchEvent(new Event(tell));
   } else if (click) {
     const buttons = [...document.querySelectorAll("button")];
-    buttons.find((button) => button.textContent.trim() === click).click();
+    buttons.find((button) => button.textContent.trim().startsWith(click)).click();
   } else {
     const event = new KeyboardEvent(down ? "keydown" : "keyup", { key: down ?? up, bubbles: true });
     if (madeAt) Object.defineProperty(event, "timeStamp", { value: originMs + madeAt });
@@ -61,8 +73,8 @@ function takeStep({ click, down, up, madeAt, tell, suspend, frames, read }) {
 }
 
 // Takes the steps in order, each on the first frame from its time. It returns what the page sent to
-// the device, and what the pad said at each `read` and at the end. With no `latencyMs`, no delay is
-// reported. A long take can save time by leaving out the samples.
+// the device, when the ring closed, and what the pad said at each `read` and at the end. With no
+// `latencyMs`, no delay is reported. A long take can save time by leaving out the samples.
 window.record = async ({ steps, ms, latencyMs, hasSamples = true }) => {
   context = new OfflineAudioContext(2, (ms * rate) / 1000, rate);
   if (latencyMs !== undefined) context.outputLatency = latencyMs / 1000;
@@ -82,6 +94,7 @@ window.record = async ({ steps, ms, latencyMs, hasSamples = true }) => {
     }
 
     if (hasFrames) await drawFrame();
+    watchRing();
 
     // A time is rounded up to the next place where it can stop, so this aims a little short.
     if (frame + 1 < frames) stopped = context.suspend((nowMs + frameMs - 1) / 1000);
@@ -90,5 +103,5 @@ window.record = async ({ steps, ms, latencyMs, hasSamples = true }) => {
 
   const sound = await rendered;
   const [left, right] = hasSamples ? [0, 1].map((side) => [...sound.getChannelData(side)]) : [];
-  return { rate, left, right, readings, pad: readPad(), isSuspended };
+  return { rate, left, right, ringClosings, readings, pad: readPad(), isSuspended };
 };
