@@ -13,11 +13,10 @@ It's written in Stet, whose pages are experimental. It has only been tried in Ch
 
 The spec doesn't settle these.
 
-1. **Should the game work with very slow headphones?** The song is sent early to allow for a device's delay, but by about 200 ms at most. With a delay of 300 ms the beat is heard about 90 ms late, and with 400 ms a press that's in time by ear is "Too late". Your own thump always lags by the whole delay. The page could warn of that, or judge later and slow the song to leave room for a lean.
-2. **Can a lean be taken back?** If a tap's release is slow to reach a busy page, the tap may already have been shown and heard as a lean. It then stays one, and takes 10 mm, since no section may be seen to grow. The alternative is to show a lean's work only once it's let go.
-3. **Should a song outlast a reload?** Only the bests are saved, so reloading loses the song in progress, or the measured bolt, with no warning.
-4. **Should turning on "By ear alone" bring a new cloth?** It keeps the one whose chalk marks were just on show, and the result still counts as a best by ear.
-5. **Should a lean pass the cloth?** It does, as a tap does. The spec could also mean that it holds the section back for a beat.
+1. **Can a lean be taken back?** If a tap's release is slow to reach a busy page, the tap may already have been shown and heard as a lean. It then stays one, and takes 10 mm, since no section may be seen to grow. The alternative is to show a lean's work only once it's let go.
+2. **Should a song outlast a reload?** Only the bests are saved, so reloading loses the song in progress, or the measured bolt, with no warning.
+3. **Should turning on "By ear alone" bring a new cloth?** It keeps the one whose chalk marks were just on show, and the result still counts as a best by ear.
+4. **Should a lean pass the cloth?** It does, as a tap does. The spec could also mean that it holds the section back for a beat.
 
 ## How to play
 
@@ -27,6 +26,14 @@ The spec doesn't settle these.
 - **Pause** with Escape. The circle also waits if you leave the window, or press nothing for about eight beats. "Start over" is off for the first second and a half, so that a stray thump can't lose the cloth.
 
 A song takes about a minute and a half. The bolt is then measured, and graded by how much its longest and shortest sections differ. There are three tweeds, each with its own pace and musical mode, and the browser remembers your best for each.
+
+## Slow headphones
+
+The song is sent early, to allow for a delay of up to 400 ms that the device reports. So the beat that you hear is the one that you're judged by, and the ring closes and the neighbors' hands land with it.
+
+- **Your own thump still lags by the whole delay,** since it can't be sent before you give it.
+- Above 200 ms, a beat lasts at least the delay plus 450 ms, to leave room for a lean. Above 400 ms, the game plays as it does for 400.
+- The delay is read at the start of each beat of a count, whose first knock may be late. If it grows during a verse, the sound may be late until the next count.
 
 ## The rules, and how they're checked
 

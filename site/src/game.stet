@@ -49,7 +49,7 @@ pub fn play() {
   @idle_beats = 0
   @phase = :playing
   Speaker.hush()
-  Speaker.play(score.beat_cues(@now))
+  begin_beat()
 
   // On a phone, the table may have been scrolled out of sight to reach the button.
   Window.scroll("html", 0, 0)
@@ -111,8 +111,14 @@ fn advance(ms: Size) {
   is_new_beat = @now.advance(ms)
   squeeze_if_leaned(before)
   if not is_new_beat { return }
-  Speaker.play(score.beat_cues(@now))
+  begin_beat()
   if before.is_singing() { notice_idleness() } else { @timing = none }
+}
+
+// A device may report its delay only once sound has begun, or change it, so it's asked each time.
+fn begin_beat() {
+  @now.allow_for(Speaker.delay_ms())
+  Speaker.play(score.beat_cues(@now))
 }
 
 // The tone is worked out from `before`, since the section may have been passed on by now.

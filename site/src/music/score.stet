@@ -2,7 +2,7 @@
 import ../rules/cloth { Place }
 import ../rules/leader { Verse, beats_in_line }
 import ../rules/neighbors { Neighbor }
-import ../rules/session { Session, count_in_beats, landing_ms }
+import ../rules/session { Session, count_in_beats }
 import ../rules/tone
 import ../rules/waulking { Stroke, Thump, sounds_like, thump_on }
 import ./tune { Vocable, pitch_of, ticks_in_beat }
@@ -36,10 +36,15 @@ pub fn beat_cues(now: Session) -> List<Cue> {
 
   // The thumps and knocks are heard when presses are judged to be dead on time, or just after.
   claim every cue in result {
-    if cue.sound is not :voice(_) { 0 <= now.elapsed + cue.delay_ms - landing_ms <= 16 }
+    if cue.sound is not :voice(_) { 0 <= now.elapsed + cue.delay_ms - now.landing_ms() <= 16 }
   }
 
-  landing = landing_ms - now.elapsed
+  // If they're asked for in the beat's first 20 ms, the device has time to play them by then.
+  claim every cue in result {
+    if cue.sound is not :voice(_) and now.elapsed <= 20 { cue.delay_ms >= now.delay_ms }
+  }
+
+  landing = now.landing_ms() - now.elapsed
   var cues =
     voices(now).map(((voice, after)) => Cue { sound: :voice(voice), delay_ms: landing + after })
   if now.is_singing() {

@@ -1,6 +1,7 @@
 // Where the sound leaves the program. It's a port so that tests can listen in.
 import browser
 import random
+import ../rules/session { longest_delay_ms }
 import ./mix
 import ./score { Cue }
 import ./signal
@@ -10,6 +11,9 @@ pub port Speaker {
 
   // Silences what's playing, and what's waiting to be played.
   hush()
+
+  // How long the device says that it takes to play a sound, or 0 if it doesn't say.
+  delay_ms() -> Size
 }
 
 pub data BrowserSpeaker {}
@@ -22,11 +26,13 @@ pub BrowserSpeaker is Speaker {
   }
 
   fn hush(self) { fade_out() }
+
+  fn delay_ms(self) -> Size { device_delay_ms() }
 }
 
 data Room { context: AudioContext, input: AudioNode }
 
-// A browser allows sound only after a click or a key press, so this is made for the first sound.
+// A browser allows sound only after a click or a key press, so this is made when it's first needed.
 var room: Room? = none
 
 // Every sound since the last hush goes through this.
@@ -42,7 +48,7 @@ fn play_cues(cues: [Cue]) {
       and identical(time, time_after(now, cue.delay_ms))
   }
 
-  if @room is none and has_sound() { @room = new_room() }
+  open_room()
   Room { context, input } = @room else return
   wake(context)
   output = @fader else GainNode(context)
@@ -55,11 +61,23 @@ fn play_cues(cues: [Cue]) {
   }
 }
 
+fn device_delay_ms() -> Size {
+  open_room()
+  Room { context, .. } = @room else return 0
+  reported_delay_ms(context)
+}
+
+fn open_room() {
+  if @room is none and has_sound() { @room = new_room() }
+}
+
 fn has_sound() -> Bool { window.supports("AudioContext") }
 
 // When a sound had to be started to be heard now. Sounds are sent early by as long as the device
-// takes to play them.
-fn sending_time(context: AudioContext) -> F64 { context.current_time - latency(context) }
+// takes to play them, up to the longest delay that the song allows for.
+fn sending_time(context: AudioContext) -> F64 {
+  context.current_time - F64(min(reported_delay_ms(context), longest_delay_ms)) / 1000.0
+}
 
 // A new limiter starts nearly shut and takes about this long to open, so nothing is played sooner.
 const warm_up_seconds = 0.12
@@ -77,8 +95,9 @@ fn time_after(now: F64, delay_ms: Int) -> F64 {
 }
 
 // Older versions of Safari don't report this.
-fn latency(context: AudioContext) -> F64 {
-  if context.supports("outputLatency") { context.output_latency } else { 0.0 }
+fn reported_delay_ms(context: AudioContext) -> Size {
+  if not context.supports("outputLatency") { return 0 }
+  (1000.0 * context.output_latency).round().to_int_clamped(0, Size.largest())
 }
 
 // A phone suspends a page's sound during a call, and doesn't always bring it back.

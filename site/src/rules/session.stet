@@ -1,21 +1,30 @@
 // A waulking in real time, which turns presses into strokes. Times are in milliseconds.
 //
 // A beat begins as the cloth starts to move, and lands a little later, when everyone thumps. It's
-// played out on the cloth as it ends, by when any press is known to be a tap or a lean.
+// played out on the cloth as it ends, by when any press is known to be a tap or a lean. Its sounds
+// aren't known until it begins, so on a device that's slow to play them, it has to land later.
 //
 // A press or a release can reach the page after a later frame has. Its `lag` is how long before the
 // session's present time it really happened.
 import ./cloth { Cloth, is_nowhere_longer }
-import ./tweed { Tweed, quickest_beat_ms }
+import ./tweed { Tweed }
 import ./waulking { Stroke, Waulking, is_played, is_struck }
 
-pub const landing_ms = 220
 pub const leeway_ms = 150
 pub const lean_ms = 270
 pub const count_in_beats = 4
 
-// Even the latest press has time to become a lean.
-claim landing_ms + leeway_ms + lean_ms <= quickest_beat_ms
+pub const longest_delay_ms = 400
+
+// The usual landing has room for a delay of up to `usual_delay_ms`.
+const usual_landing_ms = 220
+const usual_delay_ms = 200
+
+// With a longer delay, the page has this long to notice that a beat has begun, and send its sounds.
+const sending_ms = 30
+
+// How long a device takes to play a sound, as far as that's allowed for.
+pub type Delay = Int where 0 <= it <= longest_delay_ms
 
 pub type Timing = early | on_beat | late
 
@@ -33,10 +42,13 @@ pub type Session {
   pub readonly elapsed: Int = 0,
   pub readonly hands: Hands = :raised,
   pub readonly is_passing: Bool = false,
+  pub readonly delay_ms: Delay = 0,
 }
   // A beat is only ever kept while it's being sung, and by a press that was in time.
   claim @hands == :raised or (@counts_left == 0 and @waulking.verse is not none)
-  claim if @hands is :pressing(since, _) { (since - 220).abs() <= 150 and since <= @elapsed }
+  claim if @hands is :pressing(since, _) {
+    (since - @landing_ms()).abs() <= 150 and since <= @elapsed
+  }
   // A press is never shown as a lean in under 270 ms, and is one if it outlasts its beat.
   claim if @hands is :pressing(since, leans_at) { since + 270 <= leans_at <= @beat_ms() }
   claim @hands != :lifted(:miss)
@@ -53,7 +65,34 @@ pub fn Session.new(tweed: Tweed, seed: u32) -> Session {
   Session { tweed, woven: fresh.cloth, waulking: fresh }
 }
 
-pub fn Session.beat_ms(self) -> Int { @tweed.beat_ms(@waulking.sung.size) }
+// When in the beat everyone thumps, which is the moment that presses are judged by.
+pub fn Session.landing_ms(self) -> Int {
+  // A sound that's sent in the beat's first 20 ms can be heard by then.
+  claim result >= 20 + @delay_ms
+  claim if @delay_ms <= 200 { result == 220 }
+
+  if @delay_ms <= usual_delay_ms { usual_landing_ms } else { @delay_ms + sending_ms }
+}
+
+pub fn Session.beat_ms(self) -> Int {
+  // Even the latest press has time to become a lean.
+  claim @landing_ms() + 150 + 270 <= result
+
+  // Only a delay of over 200 ms slows the song, and only to that delay plus 450 ms.
+  spec usual = @tweed.beat_ms(@waulking.sung.size)
+  claim usual <= result <= if @delay_ms <= 200 { usual } else { max(usual, @delay_ms + 450) }
+
+  max(@tweed.beat_ms(@waulking.sung.size), @landing_ms() + leeway_ms + lean_ms)
+}
+
+// Takes up the delay that the device reports, but only during a count. In the singing, that would
+// jolt the beat, and could take back one that had landed.
+pub fn Session.allow_for(edit self, reported_ms: Size) {
+  claim @delay_ms == if @counts_left > 0 { min(reported_ms, 400) } else { old @delay_ms }
+  claim identical(self, Session { ..old self, delay_ms: @delay_ms })
+
+  if @counts_left > 0 { @delay_ms = min(reported_ms, longest_delay_ms) }
+}
 
 pub fn Session.is_over(self) -> Bool { @waulking.verse is none }
 
@@ -89,13 +128,13 @@ pub fn Session.leans(self) -> Int {
 // The cloth with the work that has been done so far in this beat.
 pub fn Session.cloth(self) -> Cloth {
   claim result.passes == @waulking.cloth.passes and is_nowhere_longer(result, @waulking.cloth)
-  claim if @is_singing() and @elapsed >= 220 {
+  claim if @is_singing() and @elapsed >= @landing_ms() {
     is_struck(result, @waulking, @stroke())
   } else {
     result == @waulking.cloth
   }
 
-  has_landed = @is_singing() and @elapsed >= landing_ms
+  has_landed = @is_singing() and @elapsed >= @landing_ms()
   if has_landed { @waulking.struck_cloth(@stroke()) } else { @waulking.cloth }
 }
 
@@ -104,7 +143,7 @@ pub fn Session.press(edit self, lag: Size = 0) -> Timing? {
   claim identical(@waulking, old @waulking)
 
   // The first press within 150 ms of the landing keeps the beat, and no other changes anything.
-  spec is_in_time = old @is_singing() and (old @elapsed - lag - 220).abs() <= 150
+  spec is_in_time = old @is_singing() and (old @elapsed - lag - old @landing_ms()).abs() <= 150
   claim (result == :on_beat) == (is_in_time and old @hands == :raised)
   claim if result == :on_beat {
     @hands == :pressing(@elapsed - lag, min(@elapsed + 270, @beat_ms()))
@@ -116,7 +155,7 @@ pub fn Session.press(edit self, lag: Size = 0) -> Timing? {
 
   if not @is_singing() { return none }
   made_at = @elapsed - lag
-  lateness = made_at - landing_ms
+  lateness = made_at - @landing_ms()
   if lateness < -leeway_ms or lateness > @beat_ms() / 2 { return :early }
   if @hands != :raised { return none }
   if lateness > leeway_ms { return :late }
@@ -163,7 +202,8 @@ pub fn Session.advance(edit self, ms: Size) -> Bool {
   }
 
   // Short of a stall, no time is lost or gained, so the beat doesn't drift.
-  claim @elapsed == if result { min(time - old @beat_ms(), 220) } else { time }
+  claim @delay_ms == old @delay_ms
+  claim @elapsed == if result { min(time - old @beat_ms(), @landing_ms()) } else { time }
 
   overrun = @elapsed + ms - @beat_ms()
   @elapsed = min(@elapsed + ms, @beat_ms())
@@ -172,7 +212,7 @@ pub fn Session.advance(edit self, ms: Size) -> Bool {
   prove is_nowhere_longer(@cloth(), old @cloth())
   if overrun < 0 { return false }
   @end_beat()
-  @elapsed = min(overrun, landing_ms)
+  @elapsed = min(overrun, @landing_ms())
   true
 }
 
@@ -182,7 +222,7 @@ pub fn Session.break_off(edit self) {
   claim is_nowhere_longer(@waulking.cloth, old @waulking.cloth)
   claim 0 <= @waulking.cloth.passes - old @waulking.cloth.passes <= 1
 
-  claim if old @elapsed >= 220 or old @hands != :raised {
+  claim if old @elapsed >= old @landing_ms() or old @hands != :raised {
     has_ended_beat(self, old self, old @stroke())
   } else {
     identical(@waulking, old @waulking)
@@ -190,7 +230,7 @@ pub fn Session.break_off(edit self) {
 
   claim @counts_left == 4 and @elapsed == 0 and not @is_passing
 
-  if @elapsed >= landing_ms or @hands != :raised { @end_beat() }
+  if @elapsed >= @landing_ms() or @hands != :raised { @end_beat() }
   @elapsed = 0
   @is_passing = false
   @counts_left = count_in_beats

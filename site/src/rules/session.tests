@@ -1,6 +1,7 @@
-// Crotal's first beats last 880 ms, and land after 220.
-fn at_first_beat() -> Session {
+// Crotal's first beats last 880 ms, and land after 220 unless the device is slow.
+fn at_first_beat(delay: Delay = 0) -> Session {
   var session = Session(:crotal, 1)
+  session.allow_for(delay)
   for _ in 0..4 { _ = session.advance(880) }
   session
 }
@@ -93,10 +94,61 @@ test "breaking off before a beat lands doesn't lose it" {
   expect session.waulking.strokes.is_empty() and session.counts_left == 4
 }
 
-type Step = wait(u8) | stall | press(u8) | release(u8) | break_off
+// The length of each verse's beats, in a song on Minch that's played as late as is in time.
+fn minch_with(delay: Size, held: Size, stroke: Stroke) -> List<Int> {
+  var session = Session(:minch, 1), beats = List<Int>()
+  session.allow_for(delay)
+  while not session.is_over() {
+    beats.push(session.beat_ms())
+    for _ in 0..4 { session.finish_beat() }
+    while session.is_singing() {
+      (before, strokes) = (session.cloth(), session.waulking.strokes)
+      _ = session.advance(session.landing_ms() + 150)
+      expect session.press() == :on_beat
+      if not session.advance(held) {
+        session.release()
+        session.finish_beat()
+      }
 
-test "the cloth that's shown never grows or jumps, whatever the player does" (steps: List<Step>) {
+      in_hand = before.section_at(0)
+      expect session.waulking.strokes == strokes + [stroke]
+      expect session.cloth().passes == before.passes + 1
+      expect session.cloth().lengths[in_hand] == before.lengths[in_hand] - stroke.force
+    }
+  }
+
+  beats
+}
+
+test "on a slow device, the latest press can be a tap or a lean in every verse" {
+  (delay, beat_ms) = each((300, 750), (400, 850), (500, 850))
+  (held, stroke) = each((200, Stroke.tap), (270, Stroke.lean))
+  beats = minch_with(delay, held, stroke)
+  expect beats.size > 2 and beats.all(it => it == beat_ms)
+}
+
+test "a delay of 200 ms or less doesn't slow the song, and a longer one only its quickest beats" {
+  expect minch_with(each(0, 200), 0, :tap)[..5] == [700, 680, 660, 640, 640]
+  expect minch_with(220, 0, :tap)[..5] == [700, 680, 670, 670, 670]
+}
+
+test "a delay that changes during the singing waits for a count" {
   var session = at_first_beat()
+  _ = session.advance(220)
+  session.allow_for(400)
+  expect session.press() == :on_beat
+  session.break_off()
+  session.allow_for(400)
+  expect session.landing_ms() == 430
+}
+
+type Step = wait(u8) | stall | press(u8) | release(u8) | break_off | delay(u8)
+
+test "the cloth that's shown never grows or jumps, whatever the player or the device does" (
+  first_delay: Delay,
+  steps: List<Step>,
+) {
+  var session = at_first_beat(delay: first_delay)
   for step in steps {
     before = session.cloth()
     match step {
@@ -105,6 +157,7 @@ test "the cloth that's shown never grows or jumps, whatever the player does" (st
       :press(lag) => _ = session.press(lag: lag)
       :release(lag) => session.release(lag: lag)
       :break_off => session.break_off()
+      :delay(half) => session.allow_for(2 * Int(half))
     }
 
     after = session.cloth()

@@ -13,11 +13,11 @@ pub table Tweed | called: Str | pace: Str | first_beat_ms: Int | swell: F64 | fl
 
 const usual_length = 700.0
 
-pub const quickest_beat_ms = 640
+const quickest_beat_ms = 640
 
 // The song quickens a little with each verse, as the cloth warms and softens.
 pub fn Tweed.beat_ms(self, verses_sung: Size) -> Int {
-  // session.stet counts on this, to leave time for a lean after the latest press.
+  // This leaves time for a lean after the latest press, unless the device is slow.
   claim result >= quickest_beat_ms
 
   max(quickest_beat_ms, @first_beat_ms - 20 * verses_sung)

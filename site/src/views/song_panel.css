@@ -25,10 +25,7 @@
 
 .syllables { display: flex; align-items: baseline; gap: 0.45rem; height: 2rem; }
 .syllables small { margin-inline-end: auto; }
-.syllables span { color: var(--faded); font: italic 1.45rem var(--font-heading); }
-
-/* A beat begins a little before it's heard, so the light waits for it. */
-.syllables span { transition: color 80ms 160ms; }
+.syllables span { color: var(--faded); font: italic 1.45rem var(--font-heading); transition: color 80ms; }
 .syllables .current { color: var(--gorse); }
 
 .habits { display: grid; gap: 0.5rem; margin: 0.75rem 0; padding: 0; list-style: none; color: var(--faded); }

@@ -47,6 +47,9 @@ view Progress() {
 
 // The line that's being sung, for anyone who wants to join in.
 view Syllables() {
+  // A beat begins a little before it's heard, so the light waits for it.
+  live light_delay_ms = game.now.landing_ms() - 60
+
   <div class="syllables">
     if game.now.waulking.verse is some(verse) {
       line = tune.line_of(verse)
@@ -54,7 +57,10 @@ view Syllables() {
         if line.is_refrain { "Everyone" } else { "Mòrag" }
       </small>
       for note in line.notes key note.start {
-        <span class.current={game.now.is_singing() and note.is_in_beat(verse)}>
+        <span
+          class.current={game.now.is_singing() and note.is_in_beat(verse)}
+          style.transition-delay="{@light_delay_ms}ms"
+        >
           "{note.vocable.spelling} "
         </span>
       }

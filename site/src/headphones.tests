@@ -1,0 +1,115 @@
+// Playing by ear on a device that's slow to play what it's sent.
+import test_tabs { BrowserTab, css, open_tab, wait }
+import ./helpers { turn }
+import ./music/score { Cue }
+import ./music/speaker { Speaker }
+import ./rules/neighbors { Neighbor }
+
+with test_tabs, Headphones = Device {}, Speaker = SlowSpeaker {}
+
+// `beats` has the moments at which the leader's knocks and thumps are heard.
+type Device { delay: Size = 0, beats: List<Moment> = [] }
+shared port Headphones = Device { set_delay, delay_ms, receive, heard_beats }
+
+fn Device.set_delay(edit self, ms: Size) { @delay = ms }
+fn Device.delay_ms(self) -> Size { @delay }
+fn Device.heard_beats(self) -> List<Moment> { @beats }
+
+// A sound is sent early by the delay, but not before it's asked for.
+fn Device.receive(edit self, cue: Cue, now: Moment) {
+  if cue.sound == :knock or (cue.sound is :thump(it) and it.place == Neighbor.morag.place) {
+    @beats.push(now + Duration.from_ms(max(cue.delay_ms, @delay)))
+  }
+}
+
+data SlowSpeaker {}
+
+SlowSpeaker is Speaker {
+  fn play(self, cues: List<Cue>) {
+    for cue in cues { Headphones.receive(cue, Clock.now()) }
+  }
+
+  fn hush(self) {}
+  fn delay_ms(self) -> Size { Headphones.delay_ms() }
+}
+
+fn take_seat(tweed: Str, delay: Size) -> BrowserTab {
+  Headphones.set_delay(delay)
+  tab = open_tab("/")
+  tab.set_frame_rate(20)
+  tab.click(css(".tweed", showing: tweed))
+  tab.click("Take your seat")
+  tab
+}
+
+// Waits until `offset` after a beat is heard. The first knock is beat 0. A fake's clock may be as
+// far behind the page's as the wait that it's in, so this takes short ones.
+fn wait_to_hear(beat: Int, offset: Duration) {
+  while Headphones.heard_beats().size <= beat { wait(10ms) }
+  wait(Headphones.heard_beats()[beat] + offset - Clock.now())
+}
+
+test "on the quick tweed, a late press on a heard beat can still be a lean or a tap" {
+  set_time_limit(120s)
+  tab = take_seat("Minch", 400)
+  for beat, (held, words) in [(290ms, "Leaned"), (200ms, "Tapped")] {
+    wait_to_hear(4 + beat, 110ms)
+    tab.key_down("space")
+    wait(held)
+    tab.key_up("space")
+    expect tab.is_visible(words)
+  }
+
+  wait_to_hear(6, 0ms)
+  expect turn(tab) == "rotate(60)"
+  beats = Headphones.heard_beats()
+  for beat in 1..beats.size { expect beats[beat] - beats[beat - 1] <= 850ms }
+}
+
+test "a delay that's reported only once sound has begun is allowed for" {
+  set_time_limit(120s)
+  tab = take_seat("Crotal", 0)
+  wait(200ms)
+  Headphones.set_delay(300)
+  wait_to_hear(4, 110ms)
+  tab.press("space")
+  expect tab.is_visible("Tapped")
+}
+
+test "a delay that changes during a pause is allowed for on carrying on" {
+  set_time_limit(120s)
+  (before, after) = each((0, 400), (400, 0))
+  tab = take_seat("Crotal", before)
+  wait_to_hear(5, 0ms)
+  tab.click("Pause")
+  Headphones.set_delay(after)
+  tab.click("Carry on")
+  wait_to_hear(10, 0ms)
+  tab.press("space")
+  expect tab.is_visible("Tapped")
+}
+
+test "a delay that changes mid-verse loses no pass, and is allowed for in the next verse" {
+  set_time_limit(120s)
+  tab = take_seat("Crotal", 0)
+  wait_to_hear(4, 0ms)
+  tab.press("space")
+  Headphones.set_delay(400)
+  tab.set_frame_rate(2)
+  for _ in 1..32 {
+    wait(880ms)
+    tab.press("space")
+  }
+
+  tab.set_frame_rate(20)
+  wait_to_hear(4 + 32 + 4, 110ms)
+  tab.press("space")
+  expect tab.is_visible("Tapped") and turn(tab) == "rotate({30 * 32})"
+}
+
+test "the syllables wait for the beat to be heard" {
+  (delay, light) = each((0, "160ms"), (400, "370ms"))
+  tab = take_seat("Crotal", delay)
+  style = tab.attribute(css(".syllables span:first-of-type"), "style") else ""
+  expect style.contains("transition-delay: {light}")
+}
