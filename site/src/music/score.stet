@@ -45,8 +45,7 @@ pub fn beat_cues(now: Session) -> List<Cue> {
   }
 
   landing = now.landing_ms() - now.elapsed
-  var cues =
-    voices(now).map(((voice, after)) => Cue { sound: :voice(voice), delay_ms: landing + after })
+  var cues = List<Cue>()
   if now.is_singing() {
     for thump in now.waulking.neighbors_thumps() {
       cues.push(Cue { sound: :thump(thump), delay_ms: landing + raggedness(thump.place) })
@@ -55,7 +54,14 @@ pub fn beat_cues(now: Session) -> List<Cue> {
     cues.push(Cue { sound: :knock, delay_ms: landing })
   }
 
-  cues
+  // The voices come last because they're slow to make, and on a slow device the beat can't wait.
+  notes =
+    voices(now).map(((voice, after)) => Cue { sound: :voice(voice), delay_ms: landing + after })
+
+  // These steps keep the proof quick.
+  prove thumps_in(notes).is_empty()
+  prove thumps_in(cues + notes) == thumps_in(cues)
+  cues + notes
 }
 
 pub fn players_thump(now: Session) -> Thump {

@@ -50,6 +50,11 @@ test "a late frame doesn't make the sound late" {
   expect beat_cues(now) == [Cue { sound: :knock, delay_ms: 170 }]
 }
 
+test "no knock or thump has to wait for a voice to be made" {
+  is_voice = beat_cues(after_beats(each(0..12))).map(cue => cue.sound is :voice(_))
+  expect is_voice == is_voice.sorted()
+}
+
 test "the neighbors thump as the beat lands, and those far from the leader a little later" {
   thumps = beat_cues(after_beats(4)).filter_map(cue => {
     :thump(thump) = cue.sound else return none
