@@ -32,7 +32,7 @@ A song takes about a minute and a half. The bolt is then measured, and graded by
 The song is sent early, to allow for a delay of up to 400 ms that the device reports. So the beat that you hear is the one that you're judged by, and the ring closes and the neighbors' hands land with it.
 
 - **Your own thump still lags by the whole delay,** since it can't be sent before you give it.
-- Above 200 ms, a beat lasts at least the delay plus 450 ms, to leave room for a lean. Above 400 ms, the game plays as it does for 400.
+- Above 200 ms, a beat lasts at least the delay plus 450 ms, to leave room for a lean. Above 400 ms, the game plays as it does for 400, and a sentence above the pad says that the sound is late.
 - The delay is read at the start of each beat of a count, whose first knock may be late. If it grows during a verse, the sound may be late until the next count.
 
 ## The rules, and how they're checked
@@ -85,4 +85,4 @@ Nobody has judged the sound by ear, or played on a real phone. No test shows whe
 
 In site/src, rules/ has the game, with no vars or views, and music/ has the tune and the synthesizer. game.stet has the state and the clock, and views/ draws it. The recorder in site/test is JavaScript, because it has to stand in for part of the browser.
 
-The page uses Stet's look and icons. It leaves out extra/data_table, because the measurements are a drawing of the bolt and not a table; widgets/dialog, because a pause should leave the cloth in view; and widgets/shortcuts, which doesn't hear a key being let go.
+The page uses Stet's look and icons. It leaves out extra/data_table, because the measurements are a drawing of the bolt and not a table; widgets/dialog, because a pause should leave the cloth in view; widgets/toasts, because the warning of late sound mustn't cover the table or the pad; and widgets/shortcuts, which doesn't hear a key being let go.

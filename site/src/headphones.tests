@@ -113,3 +113,52 @@ test "the syllables wait for the beat to be heard" {
   style = tab.attribute(css(".syllables span:first-of-type"), "style") else ""
   expect style.contains("transition-delay: {light}")
 }
+
+const late = "Your sound is arriving late. Follow the ring, or try a speaker or wired headphones."
+
+test "only a delay of over 400 ms is warned of, while the song is playing or paused" {
+  delay = each(0, 200, 400, 401, 500)
+  tab = take_seat("Minch", delay)
+  expect tab.is_visible(late) == (delay > 400)
+  tab.click("Pause")
+  wait(1500ms)
+  expect tab.is_visible(late) == (delay > 400)
+  tab.click("Start over")
+  expect not tab.is_visible(late)
+}
+
+test "the warning follows a delay that changes, even during a pause" {
+  tab = take_seat("Crotal", 0)
+  Headphones.set_delay(500)
+  wait(300ms)
+  expect tab.is_visible(late)
+  tab.click("Pause")
+  Headphones.set_delay(20)
+  wait(300ms)
+  expect not tab.is_visible(late)
+}
+
+test "the warning is in view, covers nothing, and moves neither the table nor the pad" {
+  set_time_limit(120s)
+  (width, height) = each((375, 553), (320, 568), (667, 375), (1280, 800))
+  tab = open_tab("/")
+  tab.set_frame_rate(2)
+  tab.resize(width, height)
+  tab.click("Take your seat")
+  for _ in ["playing", "paused"] {
+    Headphones.set_delay(0)
+    wait(300ms)
+    (scene, pad) = (tab.bounding_box(css(".scene")), tab.bounding_box(css(".pad")))
+    Headphones.set_delay(500)
+    wait(300ms)
+    expect (tab.bounding_box(css(".scene")), tab.bounding_box(css(".pad"))) == (scene, pad)
+
+    warning = tab.bounding_box(css("p", text: late))
+    syllables = tab.bounding_box(css(".syllables"))
+    bottom = warning.y + warning.height
+    expect warning.y >= syllables.y + syllables.height and bottom <= pad.y
+    expect warning.y >= 0.0 and bottom <= F64(height)
+    expect warning.y >= scene.y + scene.height or warning.x + warning.width <= scene.x
+    tab.press("escape")
+  }
+}

@@ -80,3 +80,12 @@ for (const [row, delay] of delays.entries()) {
     assert(gaps.length === 5 && gaps.every((gap) => Math.abs(gap) <= 25), `the ring is off: ${gaps}`);
   });
 }
+
+test("with a delay of 500, the song is sent as it is for 400, and the ring is the beat", async () => {
+  const play = (latencyMs) => record({ steps: [takeSeat], ms: 4500, latencyMs });
+  const [slow, slower] = [await play(400), await play(500)];
+  assert(slower.left.every((sample, at) => Math.abs(sample - slow.left[at]) < 1e-4));
+  assert.deepEqual(slower.ringClosings, slow.ringClosings);
+  const take = { steps: [takeSeat], latencyMs: 500 };
+  assert.equal(await verdictOfTap(take, slower.ringClosings[4]), "Tapped");
+});

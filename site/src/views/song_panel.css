@@ -23,6 +23,12 @@
 .pad.tapped { background: rgb(242 230 207 / 0.1); }
 .pad.leaned { background: rgb(240 189 85 / 0.25); border-color: var(--gorse); }
 
+/* A warning spreads this into the gaps above and below it, so that the pad stays where it is. */
+.above-pad { display: flex; flex-direction: column; justify-content: center; height: 2rem; }
+.above-pad > * { flex: none; }
+.late-sound { color: var(--gorse); font-size: 0.78rem; line-height: 1.15; }
+.late-sound:not(:empty) { margin-bottom: 0.5rem; }
+
 .syllables { display: flex; align-items: baseline; gap: 0.45rem; height: 2rem; }
 .syllables small { margin-inline-end: auto; }
 .syllables span { color: var(--faded); font: italic 1.45rem var(--font-heading); transition: color 80ms; }

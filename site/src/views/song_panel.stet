@@ -1,16 +1,18 @@
 // What's beside the table while the song is going.
 import icons { Icon }
 import ../game
+import ../music/speaker { Speaker }
 import ../music/tune
 import ../rules/leader
 import ../rules/neighbors { Neighbor }
+import ../rules/session { longest_delay_ms }
 import ./cue { prompt }
 import ./thump_area { ThumpArea }
 
 pub view SongPanel() {
   <section class="panel">
     <Progress/>
-    <Syllables/>
+    <div class="above-pad"><Syllables/><LateSound/></div>
     if game.phase == :paused { <Waiting/> } else { <Pad/> }
     <ul class="habits" aria-label="Your neighbors">
       for neighbor in Neighbor.all { <li><em>{neighbor.called}</em>" {neighbor.habit}."</li> }
@@ -66,6 +68,24 @@ view Syllables() {
       }
     }
   </div>
+}
+
+view LateSound() {
+  var is_late = false
+
+  // This goes on during a pause, which is when a player would try another device.
+  task watch_delay {
+    loop {
+      @is_late = Speaker.delay_ms() > longest_delay_ms
+      await sleep(250ms)
+    }
+  }
+
+  <p class="late-sound" role="status">
+    if @is_late {
+      "Your sound is arriving late. Follow the ring, or try a speaker or wired headphones."
+    }
+  </p>
 }
 
 view Pad() {
