@@ -36,3 +36,12 @@ test "a best goes to the tweed that was played, even if the player leaves as the
   expect tab.texts(css("[aria-pressed=true] :is(span, .best)")) == ["Minch", "best {spread}"]
   expect tab.count(css(".best")) == 1
 }
+
+test "turning \"By ear alone\" on and off shows each best in turn, unchanged" {
+  tab = open_tab("/")
+  tab.store(:local, "bests", `{"spreads": {"crotal": 12, "crotal by ear": 31}}`)
+  for best in ["best 31 mm", "best 12 mm", "best 31 mm", "best 12 mm"] {
+    tab.click("By ear alone, with no chalk marks")
+    expect tab.texts(css(".best")) == [best]
+  }
+}

@@ -1,6 +1,6 @@
 // That what's drawn on the table agrees with the cloth, and with what's heard.
 import test_tabs { BrowserTab, css, open_tab, wait }
-import ../helpers { SilentSpeaker, heard, open_at_first_beat, players_pitches, shades, thump }
+import ../helpers { SilentSpeaker, heard, open_at_first_beat, pitch_by_shade, players_pitches, shades, thump }
 import ../music/speaker { Speaker }
 
 with test_tabs, Speaker = SilentSpeaker {}
@@ -9,18 +9,12 @@ fn number(tab: BrowserTab, target: Str, attribute: Str) -> F64 {
   tab.attribute(target, attribute)?.to_float() else panic("it's a number")
 }
 
-// Reads a color such as "hsl(22 56% 43.3%)", whose lightness runs from 20 for felt to 52.
-fn length_by_shade(shade: Text?) -> F64 {
-  lightness = shade?.cut_last(' ').1?.strip_suffix("%)")?.to_float() else panic("it's a color")
-  540.0 + 220.0 * (lightness - 20.0) / 32.0
-}
-
 test "each section has the shade of the length that it sounds" {
   tab = open_at_first_beat()
   for section in 0..12 {
-    length = length_by_shade(shades(tab)[section])
+    pitch = pitch_by_shade(shades(tab)[section])
     thump(tab, 80ms)
-    expect (16.0 * (length - 540.0) - F64(players_pitches()[section])).abs() < 8.0
+    expect players_pitches()[section] == pitch
   }
 }
 

@@ -1,8 +1,10 @@
 import test_tabs { BrowserTab, css, open_tab, wait }
-import ../helpers { SilentSpeaker, players_pitches, shades }
+import ../helpers { SilentSpeaker, pitch_by_shade, players_pitches, shades }
 import ../music/speaker { Speaker }
 
 with test_tabs, Speaker = SilentSpeaker {}
+
+const by_ear = "By ear alone, with no chalk marks"
 
 test "slack and tight cloth can be heard before the song" {
   tab = open_tab("/")
@@ -33,6 +35,24 @@ test "each cloth that's offered is a new one" {
 test "by ear, nothing shows which sections are slack" {
   tab = open_tab("/")
   expect tab.count(css(".mark")) == 12 and shade_count(tab) > 1
-  tab.click("By ear alone, with no chalk marks")
+  tab.click(by_ear)
   expect tab.count(css(".mark")) == 0 and shade_count(tab) == 1
+}
+
+test "turning on \"By ear alone\" brings a new cloth of the same tweed, which turning it off shows" {
+  tab = open_tab("/")
+  tab.click(css(".tweed", showing: "Heather"))
+  var seen: List<List<Text?>> = [shades(tab)]
+  for _ in 0..2 {
+    tab.click(by_ear)
+    expect tab.texts(css("[aria-pressed=true] span")) == ["Heather"]
+    tab.click("Slack rings")
+    tab.click(by_ear)
+    expect tab.count(css(".mark")) == 12 and not seen.has(shades(tab))
+    seen.push(shades(tab))
+
+    // It's the cloth that was heard, since its slackest section has that pitch.
+    slackest = shades(tab).map(shade => pitch_by_shade(shade)).max()
+    expect slackest == players_pitches().last()
+  }
 }
