@@ -1,6 +1,7 @@
 import test_tabs { BrowserTab, css, open_tab, wait }
-import ../helpers { SilentSpeaker, pitch_by_shade, players_pitches, shades }
+import ../helpers { SilentSpeaker, heard, pitch_by_shade, players_pitches, shades }
 import ../music/speaker { Speaker }
+import ../rules/tweed { Tweed }
 
 with test_tabs, Speaker = SilentSpeaker {}
 
@@ -55,4 +56,48 @@ test "turning on \"By ear alone\" brings a new cloth of the same tweed, which tu
     slackest = shades(tab).map(shade => pitch_by_shade(shade)).max()
     expect slackest == players_pitches().last()
   }
+}
+
+type Step = switch | choose(Tweed) | start_over | reload
+type Steps = List<Step> where it.size <= 6
+
+fn take_step(tab: BrowserTab, step: Step) {
+  match step {
+    :switch => tab.click(by_ear)
+    :choose(tweed) => tab.click(css(".tweed", showing: tweed.called))
+    :reload => tab.reload()
+    :start_over => {
+      tab.click("Take your seat")
+      tab.press("escape")
+      wait(1500ms)
+      tab.click("Start over")
+    }
+  }
+}
+
+// The cloth that's played is known by the thumps of its first beat.
+test "a cloth that's played by ear has never been on show, and any other has" (
+  steps: Steps,
+  is_by_ear: Bool,
+) {
+  set_time_limit(120s)
+  tab = open_tab("/")
+  var seen: List<List<Text?>> = [shades(tab)]
+  for step in steps {
+    take_step(tab, step)
+    seen.push(shades(tab))
+  }
+
+  if tab.is_checked(by_ear) != is_by_ear { tab.click(by_ear) }
+  tab.set_frame_rate(2)
+  tab.click("Take your seat")
+  seen.push(shades(tab))
+  wait(4 * 880ms + 500ms)
+  thumps = heard().filter_map(sound => if sound is :thump(it) { some(it) } else { none })
+  was_seen = seen.any(cloth => {
+    thumps[..4].all(it => pitch_by_shade(cloth[(12 - it.place) % 12]) == it.tone.cents)
+  })
+
+  expect was_seen != is_by_ear
+  expect tab.count(css(".mark")) == if is_by_ear { 0 } else { 12 }
 }
