@@ -15,14 +15,14 @@ The spec doesn't settle these.
 
 1. **Can a lean be taken back?** If a tap's release is slow to reach a busy page, the tap may already have been shown and heard as a lean. It then stays one, and takes 10 mm, since no section may be seen to grow. The alternative is to show a lean's work only once it's let go.
 2. **Should a song outlast a reload?** Only the bests are saved, so reloading loses the song in progress, or the measured bolt, with no warning.
-3. **Should turning on "By ear alone" bring a new cloth?** It keeps the one whose chalk marks were just on show, and the result still counts as a best by ear.
-4. **Should a lean pass the cloth?** It does, as a tap does. The spec could also mean that it holds the section back for a beat.
+3. **Should a lean pass the cloth?** It does, as a tap does. The spec could also mean that it holds the section back for a beat.
 
 ## How to play
 
 - **Tap** Space, the table or the pad within 150 ms of the beat, to pass the cloth. If you miss, it stays where it is, and the neighbors pound the same sections again.
 - **Hold** for 270 ms to lean. That passes the cloth too, and takes 10 mm from your section where a tap takes 1.
 - **Listen.** Slack cloth rings and tight cloth thuds. Chalk marks compare each section with the average, unless you play by ear alone.
+- **By ear alone** has bests of its own. Turning it on always brings a new cloth of the chosen tweed, so a cloth that's played by ear has never had its chalk marks or its shades on show. Turning it off keeps the cloth, and shows its chalk.
 - **Pause** with Escape. The circle also waits if you leave the window, or press nothing for about eight beats. "Start over" is off for the first second and a half, so that a stray thump can't lose the cloth.
 
 A song takes about a minute and a half. The bolt is then measured, and graded by how much its longest and shortest sections differ. There are three tweeds, each with its own pace and musical mode, and the browser remembers your best for each.

@@ -69,7 +69,11 @@ fn finish() {
 
 pub fn choose(tweed: Tweed) { @now = Session(tweed, new_seed()) }
 
-pub fn set_by_ear(is_on: Bool) { @is_by_ear = is_on }
+// The cloth that's on the table has had its chalk on show, so it can't be played by ear.
+pub fn set_by_ear(is_on: Bool) {
+  @is_by_ear = is_on
+  if is_on { choose(@now.tweed) }
+}
 
 pub fn start_over() {
   choose(@now.tweed)
