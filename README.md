@@ -9,23 +9,15 @@ A rhythm game about waulking, the Hebridean way of shrinking new tweed by thumpi
 
 It's written in Stet, whose pages are experimental. It has only been tried in Chromium.
 
-## Open questions for the owner
-
-The spec doesn't settle these.
-
-1. **Can a lean be taken back?** If a tap's release is slow to reach a busy page, the tap may already have been shown and heard as a lean. It then stays one, and takes 10 mm, since no section may be seen to grow. The alternative is to show a lean's work only once it's let go.
-2. **Should a song outlast a reload?** Only the bests are saved, so reloading loses the song in progress, or the measured bolt, with no warning.
-3. **Should a lean pass the cloth?** It does, as a tap does. The spec could also mean that it holds the section back for a beat.
-
 ## How to play
 
 - **Tap** Space, the table or the pad within 150 ms of the beat, to pass the cloth. If you miss, it stays where it is, and the neighbors pound the same sections again.
-- **Hold** for 270 ms to lean. That passes the cloth too, and takes 10 mm from your section where a tap takes 1.
+- **Hold** for 270 ms to lean. A lean passes the cloth, as a tap does, and takes 10 mm from your section where a tap takes 1. A lean that has been shown is never taken back, even if its release was just slow to reach a busy page.
 - **Listen.** Slack cloth rings and tight cloth thuds. Chalk marks compare each section with the average, unless you play by ear alone.
 - **By ear alone** has bests of its own. Turning it on always brings a new cloth of the chosen tweed, so a cloth that's played by ear has never had its chalk marks or its shades on show. Turning it off keeps the cloth, and shows its chalk.
 - **Pause** with Escape. The circle also waits if you leave the window, or press nothing for about eight beats. "Start over" is off for the first second and a half, so that a stray thump can't lose the cloth.
 
-A song takes about a minute and a half. The bolt is then measured, and graded by how much its longest and shortest sections differ. There are three tweeds, each with its own pace and musical mode, and the browser remembers your best for each.
+A song takes about a minute and a half. The bolt is then measured, and graded by how much its longest and shortest sections differ. There are three tweeds, each with its own pace and musical mode, and the browser remembers your best for each. Nothing else is saved, so a song doesn't outlast a reload.
 
 ## Slow headphones
 
@@ -34,6 +26,7 @@ The song is sent early, to allow for a delay of up to 400 ms that the device rep
 - **Your own thump still lags by the whole delay,** since it can't be sent before you give it.
 - Above 200 ms, a beat lasts at least the delay plus 450 ms, to leave room for a lean. Above 400 ms, the game plays as it does for 400, and a sentence above the pad says that the sound is late.
 - The delay is read at the start of each beat of a count, whose first knock may be late. If it grows during a verse, the sound may be late until the next count.
+- With a long delay, a beat's sounds have only 20 or 30 ms in hand. A frame that's later than that makes them late by the difference, and the voices, which start ahead of the beat, can be some 40 ms late.
 
 ## The rules, and how they're checked
 
@@ -42,7 +35,7 @@ The song is sent early, to allow for a delay of up to 400 ms that the device rep
 The cloth:
 
 - A pass moves every section exactly one place on. The cloth is passed once for each tap or lean that's played, and at no other time.
-- Sections never change order, and nothing makes one longer, even as it's shown partway through a beat or across a pause.
+- Sections never change order, and nothing makes one longer, even as it's shown partway through a beat, across a pause or as the device's delay changes.
 - On each beat that's played, your section gets just your stroke. Every other section shrinks by just the thump that's given at its place, down to solid felt at 540 mm.
 - Each neighbor thumps at her own place, as hard as her habit says, and only Effie ever lets a beat go by. The habits themselves are only tested.
 
@@ -50,13 +43,16 @@ Your presses:
 
 - The first press that's made within 150 ms of a sung beat keeps it, and no other does. That holds even if it's slow to reach the game, as long as the beat hasn't ended.
 - It's a lean if it's let go after 270 ms or more, or is still held as the beat ends. Otherwise, or at a pause, it's played as it has been shown, and it's never shown as a lean in under 270 ms.
+- Whatever the delay, even the latest press that's in time has 270 ms left in which to become a lean.
 - Which presses reach the game, and working out when they were made, are only tested.
 
 The sound:
 
 - Each thump in the song is given the tone of the section at its place, and its samples are made from that tone alone. A tighter section's tone always asks for a lower, duller and shorter sound. That the samples then sound so is only tested.
 - A beat's sounds include every thump that the neighbors give, once each, or one knock during a count. They're due within 16 ms after the moment that presses are judged by. That the page sends those sounds on every beat, your thump on every press and a squeeze on every lean, is only tested.
-- Unless the browser says that it has no sound, the speaker starts each sound that it's sent once. It asks for each to start after its own delay, less the device's, though that time may already have gone by. The timing isn't proved for its first 120 ms plus the device's delay, when sounds may wait for the limiter to open. This proof relies on Stet's experimental model of a page, and stops short of Web Audio's own calls.
+- A delay that's given during a count is taken up, as far as 400 ms, and one that's given during the singing changes nothing. If a beat's thumps and knocks are asked for in its first 20 ms, they're due no sooner than the delay that was taken up. Reading the device's delay, and giving it on each beat, are only tested.
+- A delay of 200 ms or less changes neither the pace nor the moment that presses are judged by. A longer one never quickens a beat, or lengthens one beyond the delay plus 450 ms.
+- Unless the browser says that it has no sound, the speaker starts each sound that it's sent once. It asks for each to start after its own delay, less an allowance for the device's, though that time may already have gone by. The timing isn't proved for its first 120 ms plus the device's delay, when sounds may wait for the limiter to open. This proof relies on Stet's experimental model of a page, and stops short of Web Audio's own calls.
 
 The leader:
 
@@ -71,6 +67,8 @@ The measuring:
 
 - **game.stet, which joins the rules to the keys, the clock and the speaker.** One test replays all the sounds of a song on a plain model of the table, and has to arrive at the bolt that's measured. Others cover the mouse, fingers, pauses and small screens, and that a missed beat is never reported as kept.
 - **What reaches the device.** site/test/sound.mjs plays the built page into a recording, on a clock of its own. It checks that the beat that's heard is the one that's judged, that a press is timed by when it was made, that a pause brings silence, and the allowance for a device's delay, a thump's pitch, the panning, and that nothing clips.
+- **Slow headphones.** site/test/delay.mjs plays each tweed by ear in the same way, with delays up to 400 ms that arrive at different times. It checks that the count's knocks are heard within 25 ms of the ring closing, and that taps and leans are judged by them. Page tests cover a change mid-verse, and the sentence about late sound.
+- **That a cloth that's played by ear has never been on show.** A test draws the steps that lead to a song, and knows the cloth by its sound.
 - The tune and the singing, the mix, the weaving, the grades and the saved bests.
 - That the figures and drawings agree with the cloth.
 - That the game can be won by ear. One test earns five stars from nothing but the pitch of its own thumps.
@@ -79,7 +77,7 @@ No rule above rests on a check at run time. Stet still guards any index or sum t
 
 ### Not checked
 
-Nobody has judged the sound by ear, or played on a real phone. No test shows whether a slow device keeps up. In a trial with Chromium slowed eight times, it kept every beat, though a few sounded up to 130 ms late. Slowed twenty times, its sound fell half a beat behind.
+Nobody has judged the sound by ear, or played on a real phone or real wireless headphones, which may not report their true delay. No test shows whether a slow device keeps up. In a trial with Chromium slowed eight times, it kept every beat, though a few sounded up to 130 ms late. Slowed twenty times, its sound fell half a beat behind.
 
 ## The code
 
