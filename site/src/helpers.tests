@@ -41,8 +41,8 @@ pub fn shades(tab: BrowserTab) -> List<Text?> {
   List.filled_by(12, n => tab.attribute(css(".piece:nth-of-type({n + 1}) .dye"), "fill"))
 }
 
-// The pitch that goes with a color such as "hsl(22 56% 43.3%)". Its lightness runs from 20 to 52 over
-// 220 mm, and each millimeter is 16 cents.
+// The pitch that goes with a color such as "hsl(22 56% 43.3%)". Its lightness runs from 20 to 52
+// over 220 mm, and each millimeter is 16 cents.
 pub fn pitch_by_shade(shade: Text?) -> Int {
   lightness = shade?.cut_last(' ').1?.strip_suffix("%)")?.to_float() else panic("it's a color")
   16 * ((220.0 * (lightness - 20.0) / 32.0).round().to_int() else panic("it's finite"))

@@ -1,6 +1,8 @@
 // That what's drawn on the table agrees with the cloth, and with what's heard.
 import test_tabs { BrowserTab, css, open_tab, wait }
-import ../helpers { SilentSpeaker, heard, open_at_first_beat, pitch_by_shade, players_pitches, shades, thump }
+import ../helpers {
+  SilentSpeaker, heard, open_at_first_beat, pitch_by_shade, players_pitches, shades, thump,
+}
 import ../music/speaker { Speaker }
 
 with test_tabs, Speaker = SilentSpeaker {}
