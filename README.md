@@ -19,6 +19,24 @@ It's written in Stet, whose pages are experimental. It has only been tried in Ch
 
 A song takes about a minute and a half. The bolt is then measured, and graded by how much its longest and shortest sections differ. There are three tweeds, each with its own pace and musical mode, and the browser remembers your best for each. Nothing else is saved, so a song doesn't outlast a reload.
 
+## Learning by ear
+
+**Pats.** By ear and in a lesson, two pats follow a beat, half a beat and three quarters of a beat after it's heard. The first has the tone of the average length, rounded down to the millimeter. The second has the tone of the section that the next pass would bring you, whether or not you keep this beat. So a rising pair means slack.
+
+- Both go by the cloth as the beat begins.
+- A verse's last beat has none. In a count only the last beat has them, and there the second is of the section in your hands.
+- A pat lasts 150 ms at most, comes from the center and does no work on the cloth. It's softer than your thump, and louder than the singing. Pats allow for a device's delay, and stop at a pause.
+
+**Choices.** In every song, each tap or lean is judged by your section as its beat begins. More than 3 mm over the exact average is slack, and should get a lean. More than 3 mm under is tight, and should get a tap. Between those, either will do. A stroke isn't judged if you missed the sung beat before it, even across a count. If you lean when the latest pats rose, and tap when they didn't, no choice of yours is called wrong.
+
+**A lesson** is a song on a new cloth of the chosen tweed, and is the same whether "By ear alone" is on or off. Its bolt is measured and graded, but saves no best.
+
+- Its first verse shows the chalk and the shades. From the count of the second, the table looks as it does by ear.
+- Each judged stroke gets a remark on the table, once it's known to be a tap or a lean: "Yes, slack", "Yes, tight", "No, it was slack", "No, it was tight" or "Either will do". Only lessons have remarks.
+- A remark stays until your next press, even one that's off the beat, or until a pause, the end of a beat that you missed or the end of a count's first beat. A press that a pause cuts short is judged as it was shown, but gets no remark.
+
+**The measuring** of every song numbers the sections of both bolts, and counts your right choices, your leans on tight cloth and your taps on slack cloth. Strokes where either would do aren't counted. Each waulked section shows its own mistakes, and a sentence names the section with the most, or the lowest number in a tie.
+
 ## Slow headphones
 
 The song is sent early, to allow for a delay of up to 400 ms that the device reports. So the beat that you hear is the one that you're judged by, and the ring closes and the neighbors' hands land with it.
