@@ -165,3 +165,23 @@ test "the cloth that's shown never grows or jumps, whatever the player or the de
     for section, length in after.lengths { expect length <= before.lengths[section] }
   }
 }
+
+fn Session.tap_beat(edit self) {
+  _ = @advance(@landing_ms())
+  _ = @press()
+  @release()
+  @finish_beat()
+}
+
+test "a stroke isn't judged after a miss, even across a count" {
+  (is_paused, is_missed) = (each(false, true), each(false, true))
+  var session = at_first_beat()
+  for _ in 0..(if is_paused { 3 } else { 31 }) { session.tap_beat() }
+  if is_missed { session.finish_beat() } else { session.tap_beat() }
+  if is_paused { session.break_off() }
+  expect session.counts_left == 4
+  for _ in 0..4 { session.finish_beat() }
+  judged = session.waulking.choices.size
+  session.tap_beat()
+  expect session.waulking.choices.size == judged + (if is_missed { 0 } else { 1 })
+}

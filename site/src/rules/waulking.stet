@@ -1,4 +1,5 @@
 // A waulking, one beat at a time. Nothing here knows how long a beat lasts.
+import ./choice { Choice, choice_on }
 import ./cloth { Cloth, Force, Place, is_nowhere_longer, section_count }
 import ./leader { Lines, Verse }
 import ./neighbors { Neighbor }
@@ -26,11 +27,13 @@ pub spec fn sounds_like(thump: Thump, cloth: Cloth) -> Bool {
 }
 
 // `verse` is none once the song is over, and `sung` has the length of each verse that has ended.
+// `choices` has the strokes that were judged.
 pub type Waulking {
   pub readonly cloth: Cloth,
   pub readonly verse: Verse?,
   pub readonly sung: List<Lines> = [],
   pub readonly strokes: List<Stroke> = [],
+  pub readonly choices: List<Choice> = [],
   seed: u32,
 }
   // The song never stops while the cloth is more than 5 cm too long.
@@ -53,7 +56,7 @@ pub type Waulking {
   claim every method { is_nowhere_longer(@cloth, old @cloth) }
 
 pub fn Waulking.new(lengths: [cloth.Length; section_count], seed: u32) -> Waulking {
-  claim result.cloth.lengths == lengths and result.strokes.is_empty()
+  claim result.cloth.lengths == lengths and result.strokes.is_empty() and result.choices.is_empty()
 
   woven = Cloth(lengths)
   Waulking { cloth: woven, verse: leader.next_verse(woven), seed }
@@ -126,11 +129,27 @@ pub fn Waulking.struck_cloth(self, stroke: Stroke) -> Cloth {
   struck
 }
 
+// How this stroke would be judged on this beat. After a miss it isn't, since the cloth hasn't moved
+// and the pats were of another section.
+pub fn Waulking.judge(self, stroke: Stroke) -> Choice? {
+  claim (result is none) == (stroke == :miss or @strokes.last() == :miss)
+  claim if result is some(judged) { judged == choice_on(@cloth, stroke == :lean) }
+
+  if stroke == :miss or @strokes.last() == :miss { return none }
+  choice_on(@cloth, stroke == :lean)
+}
+
 // Whether `after` is `before` with one more beat played, on which the player gave this stroke.
 pub spec fn is_played(after: Waulking, before: Waulking, stroke: Stroke) -> Bool {
   is_struck(after.cloth, before, stroke)
     and after.cloth.passes == before.cloth.passes + (if stroke == :miss { 0 } else { 1 })
     and after.strokes == before.strokes + [stroke]
+    and after.choices
+      == if before.judge(stroke) is some(judged) {
+        before.choices + [judged]
+      } else {
+        before.choices
+      }
 }
 
 // Everyone strikes, and the cloth is passed unless the player has missed. The song goes on either
@@ -158,10 +177,12 @@ pub fn Waulking.play_beat(edit self, stroke: Stroke) {
   }
 
   verse = @verse else return
+  judged = @judge(stroke)
   var worked = @struck_cloth(stroke)
   if stroke != :miss { worked.pass() }
   @cloth = worked
   @strokes.push(stroke)
+  if judged is some(it) { @choices.push(it) }
   if verse.is_on_last_beat() {
     @sung.push(verse.lines)
     @verse = leader.next_verse(@cloth)

@@ -68,3 +68,21 @@ test "a wallop that's heard lands on the section in front of Effie" {
   waulking.play_beat(:miss)
   expect waulking.cloth.length_at(4) == before.length_at(4) - 6
 }
+
+pub const cloth_a: [cloth.Length; 12] = [720, 680, 700, 700, 730, 670, 700, 700, 700, 700, 700, 705]
+
+test "each stroke is judged by its own section, as its beat begins" (seed: u32) {
+  var waulking = Waulking(cloth_a, seed)
+  for stroke in [Stroke.lean, :tap, :lean] { waulking.play_beat(stroke) }
+  expect waulking.choices == [
+    Choice { section: 0, outcome: :lean_on_slack },
+    Choice { section: 1, outcome: :tap_on_tight },
+    Choice { section: 2, outcome: :either },
+  ]
+}
+
+test "the stroke after a miss passes the cloth, but isn't judged" (seed: u32) {
+  var waulking = Waulking(cloth_a, seed)
+  for stroke in [Stroke.miss, :tap, :lean] { waulking.play_beat(stroke) }
+  expect waulking.choices == [Choice { section: 1, outcome: :lean_on_tight }]
+}
