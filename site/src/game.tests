@@ -1,8 +1,8 @@
 // What the page sounds like.
 import test_tabs { css, open_tab, wait }
 import ./helpers {
-  SilentSpeaker, heard, lengths, open_at_first_beat, play_out, players_pitches, thump,
-  wait_for_count,
+  SilentSpeaker, figure, heard, lengths, mistakes, open_at_first_beat, play_out, players_pitches,
+  thump, wait_for_count,
 }
 import ./music/score { Sound }
 
@@ -164,4 +164,51 @@ test "taking a seat silences the cloth that was being tried" {
   expect Speaker.hush.calls.size == 0
   tab.click("Take your seat")
   expect Speaker.hush.calls.size == 1
+}
+
+// A kept beat, with how far its section was over the average as it began.
+type Kept { section: Int, excess: F64, is_lean: Bool, is_after_miss: Bool }
+
+fn kept_beats(woven: List<Int>) -> List<Kept> {
+  var table = Table { lengths: woven }, kept = List<Kept>()
+  var excess = 0.0, is_sung = false, is_after_miss = false
+  for call in Speaker.play.calls {
+    sounds = call.args.cues.map(cue => cue.sound)
+    if not sounds.any(is_players) {
+      if is_sung { is_after_miss = not table.is_beat_kept }
+      is_sung = not sounds.has(:knock)
+      table.start_beat()
+      excess = F64(table.lengths[table.sections[0]]) - F64(table.lengths.sum()) / 12.0
+    } else if sounds[0] is :squeeze(_) {
+      kept[kept.size - 1].is_lean = true
+    } else {
+      kept.push(Kept { section: table.sections[0], excess, is_lean: false, is_after_miss })
+    }
+
+    for sound in sounds { table.hear(sound) }
+  }
+
+  kept
+}
+
+test "the sounds of a whole song account for every choice and mistake that's counted" {
+  set_time_limit(120s)
+  tab = open_at_first_beat()
+  var beats = 0
+  play_out(tab, () => {
+    beats += 1
+    beats % 5 < 2
+  }, misses: 1)
+
+  judged =
+    kept_beats(lengths(tab, "woven")).filter(it => not it.is_after_miss and it.excess.abs() > 3.0)
+  leans = judged.filter(it => it.is_lean and it.excess < 0.0).map(it => it.section)
+  taps = judged.filter(it => not it.is_lean and it.excess > 0.0).map(it => it.section)
+  expect figure(tab, "Right choices") == "{judged.size - leans.size - taps.size} of {judged.size}"
+  expect figure(tab, "Leans on tight cloth") == "{leans.size}"
+  expect figure(tab, "Taps on slack cloth") == "{taps.size}"
+  for section, signs in mistakes(tab) {
+    counts = ["▼{leans.count(it => it == section)}", "●{taps.count(it => it == section)}"]
+    expect signs == counts.filter(it => it != "▼0" and it != "●0")
+  }
 }

@@ -53,6 +53,16 @@ pub fn lengths(tab: BrowserTab, bolt: Str) -> List<Int> {
   tab.texts(css(".{bolt} .length")).filter_map(text => text.to_int())
 }
 
+// The figure that the measuring gives under this name.
+pub fn figure(tab: BrowserTab, name: Str) -> Text {
+  tab.texts(css("dd"))[tab.texts(css("dt")).find(name) else panic("there's such a figure")]
+}
+
+// The counts of mistakes that are written on each section of the waulked bolt.
+pub fn mistakes(tab: BrowserTab) -> List<List<Text>> {
+  List.filled_by(12, n => tab.texts(css(".waulked .piece:nth-of-type({n + 1}) .mistakes")))
+}
+
 pub fn heard() -> List<Sound> {
   Speaker.play.calls.flat_map(call => call.args.cues.map(cue => cue.sound))
 }

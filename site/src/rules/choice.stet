@@ -36,3 +36,37 @@ pub fn choice_on(cloth: Cloth, is_lean: Bool) -> Choice {
 
   Choice { section: cloth.section_at(0), outcome }
 }
+
+pub fn count_of(choices: [Choice], outcome: Outcome) -> Int {
+  choices.count(it => it.outcome == outcome)
+}
+
+pub fn choices_on(choices: [Choice], section: Section) -> List<Choice> {
+  choices.filter(it => it.section == section)
+}
+
+spec fn mistakes_at(choices: [Choice], section: Int) -> Int {
+  choices.count(it => it.section == section and it.outcome is :tap_on_slack | :lean_on_tight)
+}
+
+// The section with the most mistakes, or the first of those that tie.
+pub fn most_misjudged(choices: [Choice]) -> Section? {
+  claim (result is none) == (every section in 0..12 { mistakes_at(choices, section) == 0 })
+  claim if result is some(worst) {
+    every section in 0..12 {
+      mistakes_at(choices, section) <= mistakes_at(choices, worst)
+        and (section >= worst or mistakes_at(choices, section) < mistakes_at(choices, worst))
+    }
+  }
+
+  var worst: Section? = none, most = 0
+  for section in 0..section_count {
+    mistakes = choices.count(it => it.section == section and it.outcome.is_mistake())
+    if mistakes > most {
+      worst = section
+      most = mistakes
+    }
+  }
+
+  worst
+}

@@ -29,3 +29,12 @@ test "where either will do, a stroke is neither right nor a mistake" {
   expect Outcome.all.filter(it => it.is_right()) == [:lean_on_slack, :tap_on_tight]
   expect Outcome.all.filter(it => it.is_mistake()) == [:tap_on_slack, :lean_on_tight]
 }
+
+test "both kinds of mistake count against a section, and the first of those that tie is named" {
+  var choices = [6, 0, 6, 3].map(section => Choice { section, outcome: :lean_on_tight })
+  for _ in 0..5 { choices.push(Choice { section: 3, outcome: :lean_on_slack }) }
+  expect most_misjudged(choices) == 6
+  choices.push(Choice { section: 0, outcome: :tap_on_slack })
+  expect most_misjudged(choices) == 0
+  expect most_misjudged(choices[4..9]) is none and most_misjudged([]) is none
+}

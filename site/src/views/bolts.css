@@ -1,10 +1,14 @@
 text { fill: var(--wool); text-anchor: middle; }
 .title { font: italic 34px var(--font-heading); }
 .caption { fill: var(--faded); font-size: 22px; }
-.length { font-size: 22px; }
+.number, .length, .mistakes text, .key { font-size: 28px; }
+.key { text-anchor: start; }
+.number { fill: var(--peat); font-weight: 700; }
+.piece circle { fill: var(--wool); }
 .piece rect { fill: rgb(23 17 13 / 0.75); }
 .struck rect { fill: var(--gorse); }
 .struck .length, .meter { fill: var(--peat); }
+.piece .mistakes rect { fill: var(--peat); stroke: var(--gorse); stroke-width: 2; }
 .tape { fill: #e3d2ab; }
 .tick { stroke: var(--peat); stroke-width: 1.5; }
 .meter { font-size: 18px; }

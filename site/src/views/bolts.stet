@@ -1,4 +1,5 @@
 // The cloth laid out along a tape, as it was before the waulking and as it is after.
+import ../rules/choice { Choice, Outcome }
 import ../rules/cloth { Cloth, section_count }
 import ../rules/leader
 import ../rules/measure
@@ -6,6 +7,12 @@ import ../rules/session { Session }
 import ../rules/tweed { Tweed }
 import ../sounding
 import ./weave { Swatch }
+
+// Each kind of mistake has a sign and a column of its own, so that color isn't needed.
+table Mistake | outcome: Outcome | sign: Str | called: Str            | x: F64 {
+  lean        | :lean_on_tight   | "▼"       | "Leans on tight cloth" | 80.0
+  tap         | :tap_on_slack    | "●"       | "Taps on slack cloth"  | 156.0
+}
 
 fn y_of(millimeters: Int) -> F64 { F64(millimeters) * 0.086 }
 
@@ -16,16 +23,17 @@ pub view Bolts(now: Session) {
     aria-label="The length of each section, in millimeters"
   >
     <g class="woven" transform="translate(-215 0)">
-      <Bolt title="Off the loom" bolt={now.woven} tweed={now.tweed}/>
+      <Bolt title="Off the loom" bolt={now.woven} tweed={now.tweed} choices={[]}/>
     </g>
     <g class="waulked" transform="translate(215 0)">
-      <Bolt title="Waulked" bolt={now.cloth()} tweed={now.tweed}/>
+      <Bolt title="Waulked" bolt={now.cloth()} tweed={now.tweed} choices={now.waulking.choices}/>
+      <Key/>
     </g>
     <Tape/>
   </svg>
 }
 
-view Bolt(title: Str, bolt: Cloth, tweed: Tweed) {
+view Bolt(title: Str, bolt: Cloth, tweed: Tweed, choices: List<Choice>) {
   <text class="title" y="-52">{title}</text>
   <text class="caption" y="-20">"sections within {measure.spread(bolt)} mm"</text>
   for section in 0..section_count {
@@ -37,9 +45,36 @@ view Bolt(title: Str, bolt: Cloth, tweed: Tweed) {
       style.animation-delay="{section * 90}ms"
     >
       <Swatch outline={outline(bolt, section)} tweed={tweed} length={F64(length)}/>
-      <rect x="-30" y={y_of(length) / 2.0 - 15.0} width="60" height="30" rx="15"/>
-      <text class="length" y={y_of(length) / 2.0 + 7.5}>"{length}"</text>
+      <g transform="translate(0 {y_of(length) / 2.0})">
+        <circle cx="-160" r="21"/>
+        <text class="number" x="-160" y="10">"{section + 1}"</text>
+        <rect x="-36" y="-18" width="72" height="36" rx="18"/>
+        <text class="length" y="10">"{length}"</text>
+        <Mistakes choices={choice.choices_on(choices, section)}/>
+      </g>
     </g>
+  }
+}
+
+view Mistakes(choices: List<Choice>) {
+  for mistake in Mistake.all {
+    count = choice.count_of(choices, mistake.outcome)
+    if count == 0 { continue }
+    <g
+      class="mistakes {mistake.name}"
+      role="img"
+      aria-label="{mistake.called}: {count}"
+      transform="translate({mistake.x} 0)"
+    >
+      <rect x="-36" y="-18" width="72" height="36" rx="6"/>
+      <text y="10">"{mistake.sign}{count}"</text>
+    </g>
+  }
+}
+
+view Key() {
+  for mistake in Mistake.all {
+    <text class="key" x="-160" y={714 + 42 * Int(mistake)}>"{mistake.sign} {mistake.called}"</text>
   }
 }
 

@@ -3,6 +3,6 @@
 h2 { outline: none; }
 strong { color: var(--gorse); }
 dl { display: grid; grid-template-columns: auto 1fr; gap: 0; margin: 0; }
-dt, dd { margin: 0; padding-block: 0.45rem; border-bottom: 1px solid var(--line); font-size: inherit; }
+dt, dd { margin: 0; padding-block: 0.3rem; border-bottom: 1px solid var(--line); font-size: inherit; }
 dt { color: var(--faded); font-weight: 400; }
 dd { text-align: end; }

@@ -1,6 +1,7 @@
 // What the leader makes of the finished bolt.
 import icons { Icon }
 import ../game
+import ../rules/choice { Choice }
 import ../rules/leader
 import ../rules/measure
 import ../rules/session { Session }
@@ -23,6 +24,7 @@ pub view Verdict(now: Session) {
       ". {advice(grade)}"
     </p>
     <Figures now={now}/>
+    <p class="misjudged">{misjudged(now.waulking.choices)}</p>
     <p class="muted">"An even bolt sounds one note from end to end."</p>
     <div class="row">
       <button on.click={sounding.sound_out(now.woven)}>
@@ -51,7 +53,7 @@ fn advice(grade: measure.Grade) -> Text {
 }
 
 view Figures(now: Session) {
-  strokes = now.waulking.strokes
+  (strokes, choices) = (now.waulking.strokes, now.waulking.choices)
 
   <dl>
     <dt>"Off the loom"</dt>
@@ -64,7 +66,22 @@ view Figures(now: Session) {
     <dd>"{strokes.count(it => it == :lean)}"</dd>
     <dt>"Lines in each verse"</dt>
     <dd>{now.waulking.sung.map(lines => "{lines}").join(", ")}</dd>
+    <dt>"Right choices"</dt>
+    <dd>{right_choices(choices)}</dd>
+    <dt>"Leans on tight cloth"</dt>
+    <dd>"{choice.count_of(choices, :lean_on_tight)}"</dd>
+    <dt>"Taps on slack cloth"</dt>
+    <dd>"{choice.count_of(choices, :tap_on_slack)}"</dd>
   </dl>
+}
+
+fn right_choices(choices: [Choice]) -> Text {
+  "{choices.count(it => it.outcome.is_right())} of {choices.count(it => it.outcome != :either)}"
+}
+
+fn misjudged(choices: [Choice]) -> Text {
+  section = choice.most_misjudged(choices) else return "No section was misjudged."
+  "You misjudged section {section + 1} most often."
 }
 
 fn meters(millimeters: Int) -> Text { "{(F64(millimeters) / 1000.0).to_fixed(2)} m" }

@@ -1,6 +1,7 @@
 import test_tabs { css, open_tab, wait }
 import ../helpers {
-  SilentSpeaker, lengths, open_at_first_beat, play_out, players_pitches, wait_for_count,
+  SilentSpeaker, figure, lengths, mistakes, open_at_first_beat, play_out, players_pitches,
+  wait_for_count,
 }
 import ../music/speaker { Speaker }
 
@@ -108,4 +109,51 @@ test "the advice gives the limit of the next grade up" {
   expect advice(:dog) == "Bring that down to 50 for another star."
   expect advice(:sabbath) == "Bring that down to 14 for another star."
   expect advice(:wedding) == "Mòrag has never seen better."
+}
+
+test "leaning on every beat makes only one kind of mistake, and the counts add up" {
+  set_time_limit(120s)
+  tab = open_at_first_beat()
+  play_out(tab, () => true)
+  for bolt in ["woven", "waulked"] {
+    expect tab.texts(css(".{bolt} .number")).join(" ") == "1 2 3 4 5 6 7 8 9 10 11 12"
+  }
+
+  counts = mistakes(tab).map(signs => signs.join("").strip_prefix("▼")?.to_int() else 0)
+  right = figure(tab, "Right choices").cut(' ').0.to_int() else panic("it starts with a number")
+  expect right > 0 and counts.sum() > 0
+  expect figure(tab, "Right choices") == "{right} of {right + counts.sum()}"
+  expect figure(tab, "Leans on tight cloth") == "{counts.sum()}"
+  expect figure(tab, "Taps on slack cloth") == "0"
+  expect tab.count(css(".mistakes")) == counts.count(it => it > 0)
+  worst = counts.find_where(it => it == counts.max()) else panic("one has the most")
+  expect tab.is_visible("You misjudged section {worst + 1} most often.")
+  expect tab.texts(css(".key")) == ["▼ Leans on tight cloth", "● Taps on slack cloth"]
+}
+
+test "with no stroke judged, none is right and no section was misjudged" {
+  expect right_choices([]) == "0 of 0" and misjudged([]) == "No section was misjudged."
+  expect right_choices([Choice { section: 0, outcome: :either }]) == "0 of 0"
+}
+
+test "on a phone, the numbers, the lengths, the counts and their key are legible and apart" {
+  set_time_limit(240s)
+  tab = open_at_first_beat()
+  tab.resize(375, 667)
+  var beats = 0
+  play_out(tab, () => {
+    beats += 1
+    beats % 5 != 0
+  })
+
+  expect mistakes(tab).any(signs => signs.size == 2)
+  boxes = tab.bounding_boxes(css(".number, .length, .mistakes text, .key, .caption, .tape"))
+  for at, box in boxes {
+    expect box.x >= 0.0 and box.x + box.width <= 375.0
+    expect not boxes[..at].any(other => other.overlaps(box))
+  }
+
+  labels = tab.bounding_boxes(css(".number, .length, .mistakes text, .key"))
+  expect labels.all(it => it.height >= 12.0)
+  expect not tab.overflows_horizontally(css("html"))
 }
