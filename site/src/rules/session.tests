@@ -6,6 +6,10 @@ fn at_first_beat(delay: Delay = 0) -> Session {
   session
 }
 
+pub fn session_on(lengths: [cloth.Length; 12], seed: u32) -> Session {
+  Session { tweed: :crotal, woven: Cloth(lengths), waulking: Waulking(lengths, seed) }
+}
+
 fn Session.finish_beat(edit self) { _ = @advance(@beat_ms() - @elapsed) }
 
 test "a press keeps the beat if it's within 150 ms of it" {
@@ -166,22 +170,23 @@ test "the cloth that's shown never grows or jumps, whatever the player or the de
   }
 }
 
-fn Session.tap_beat(edit self) {
-  _ = @advance(@landing_ms())
-  _ = @press()
-  @release()
-  @finish_beat()
+// Plays a beat from its start to its end.
+pub fn play(edit session: Session, stroke: Stroke) {
+  _ = session.advance(session.landing_ms())
+  if stroke != :miss { _ = session.press() }
+  if stroke == :tap { session.release() }
+  session.finish_beat()
 }
 
 test "a stroke isn't judged after a miss, even across a count" {
   (is_paused, is_missed) = (each(false, true), each(false, true))
   var session = at_first_beat()
-  for _ in 0..(if is_paused { 3 } else { 31 }) { session.tap_beat() }
-  if is_missed { session.finish_beat() } else { session.tap_beat() }
+  for _ in 0..(if is_paused { 3 } else { 31 }) { play(edit session, :tap) }
+  play(edit session, if is_missed { :miss } else { :tap })
   if is_paused { session.break_off() }
   expect session.counts_left == 4
   for _ in 0..4 { session.finish_beat() }
   judged = session.waulking.choices.size
-  session.tap_beat()
+  play(edit session, :tap)
   expect session.waulking.choices.size == judged + (if is_missed { 0 } else { 1 })
 }
