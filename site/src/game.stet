@@ -122,7 +122,8 @@ fn advance(ms: Size) {
 // A device may report its delay only once sound has begun, or change it, so it's asked each time.
 fn begin_beat() {
   @now.allow_for(Speaker.delay_ms())
-  Speaker.play(score.beat_cues(@now))
+  pats = if @is_by_ear { score.pat_cues(@now) } else { [] }
+  Speaker.play(score.beat_cues(@now) + pats)
 }
 
 // The tone is worked out from `before`, since the section may have been passed on by now.

@@ -104,7 +104,7 @@ fn Table.hear(edit self, sound: Sound) {
       @shrink(0, 9)
       expect it.tone.cents == 16 * (@lengths[@sections[0]] - 540)
     }
-    :voice(_) | :knock => {}
+    :pat(_) | :voice(_) | :knock => {}
   }
 }
 

@@ -67,6 +67,11 @@ pub fn heard() -> List<Sound> {
   Speaker.play.calls.flat_map(call => call.args.cues.map(cue => cue.sound))
 }
 
+// The lengths whose tones the pats have had.
+pub fn patted_lengths() -> List<Int> {
+  heard().filter_map(sound => if sound is :pat(it) { some(540 + it.cents / 16) } else { none })
+}
+
 pub fn players_pitches() -> List<Int> {
   heard().filter_map(sound => if sound is :thump(it) and it.place == 0 {
     some(it.tone.cents)

@@ -69,6 +69,8 @@ function startChromium(profile) {
   return { child, send, events };
 }
 
+const unpacked = (text) => new Float32Array(new Uint8Array(Buffer.from(text, "base64")).buffer);
+
 export async function openRecorder(site) {
   const studio = await readFile(new URL("studio.js", import.meta.url), "utf8");
   const server = await serve(site);
@@ -91,7 +93,9 @@ export async function openRecorder(site) {
     });
     await send("Target.closeTarget", { targetId });
     if (exceptionDetails) throw new Error(exceptionDetails.exception.description);
-    return JSON.parse(result.value);
+    const { sides, ...rest } = JSON.parse(result.value);
+    const [left, right] = sides.map(unpacked);
+    return { left, right, ...rest };
   }
 
   async function close() {
@@ -103,12 +107,13 @@ export async function openRecorder(site) {
   return { record, close };
 }
 
-// When each sound in a recording that's louder than `level` begins, in milliseconds.
-export function onsets(sound, level) {
+// When each sound in a recording that's louder than `level` begins, in milliseconds. No sound
+// may stay that loud for more than `longestMs`.
+export function onsets(sound, level, longestMs = 100) {
   const times = [];
   sound.left.forEach((sample, at) => {
     const time = (1000 * at) / sound.rate;
-    if (Math.abs(sample) > level && time > (times.at(-1) ?? -Infinity) + 100) times.push(time);
+    if (Math.abs(sample) > level && time > (times.at(-1) ?? -Infinity) + longestMs) times.push(time);
   });
   return times;
 }

@@ -15,6 +15,7 @@ const waiting = new Map();
 let frameCount = 0;
 const readings = [];
 const ringClosings = [];
+const presses = [];
 let ringRadius = Infinity;
 
 // The page's clock and the audio's have different origins, as they do in real life.
@@ -63,7 +64,7 @@ function takeStep({ click, down, up, madeAt, tell, suspend, frames, latencyMs, r
   } else if (tell) {
     window.dispatchEvent(new Event(tell));
   } else if (click) {
-    const buttons = [...document.querySelectorAll("button")];
+    const buttons = [...document.querySelectorAll("button, label")];
     buttons.find((button) => button.textContent.trim().startsWith(click)).click();
   } else {
     const event = new KeyboardEvent(down ? "keydown" : "keyup", { key: down ?? up, bubbles: true });
@@ -72,10 +73,22 @@ function takeStep({ click, down, up, madeAt, tell, suspend, frames, latencyMs, r
   }
 }
 
+// Presses as the ring closes on each sung beat, for each of these times in turn.
+function keepTime(holds, steps) {
+  if (ringClosings.at(-1) !== nowMs || readPad().startsWith("Ready")) return;
+  const held = holds[presses.length % holds.length];
+  presses.push(nowMs);
+  steps.push({ at: nowMs, down: " " }, { at: nowMs + held, up: " " });
+}
+
+// A whole song has too many samples to send as numbers.
+const packed = (samples) => new Uint8Array(samples.buffer).toBase64();
+
 // Takes the steps in order, each on the first frame from its time. It returns what the page sent to
 // the device, when the ring closed, and what the pad said at each `read` and at the end. With no
 // `latencyMs`, no delay is reported. A long take can save time by leaving out the samples.
-window.record = async ({ steps, ms, latencyMs, hasSamples = true }) => {
+// With `holds`, it also keeps time by itself, and returns when it pressed.
+window.record = async ({ steps, ms, latencyMs, holds, hasSamples = true }) => {
   context = new OfflineAudioContext(2, (ms * rate) / 1000, rate);
   if (latencyMs !== undefined) context.outputLatency = latencyMs / 1000;
   const carryOn = context.resume.bind(context);
@@ -95,6 +108,7 @@ window.record = async ({ steps, ms, latencyMs, hasSamples = true }) => {
 
     if (hasFrames) await drawFrame();
     watchRing();
+    if (holds) keepTime(holds, steps);
 
     // A time is rounded up to the next place where it can stop, so this aims a little short.
     if (frame + 1 < frames) stopped = context.suspend((nowMs + frameMs - 1) / 1000);
@@ -102,6 +116,6 @@ window.record = async ({ steps, ms, latencyMs, hasSamples = true }) => {
   }
 
   const sound = await rendered;
-  const [left, right] = hasSamples ? [0, 1].map((side) => [...sound.getChannelData(side)]) : [];
-  return { rate, left, right, ringClosings, readings, pad: readPad(), isSuspended };
+  const sides = hasSamples ? [0, 1].map((side) => packed(sound.getChannelData(side))) : [];
+  return { rate, sides, ringClosings, presses, readings, pad: readPad(), isSuspended };
 };

@@ -13,6 +13,11 @@ pub fn clip_of(sound: Sound) -> Clip {
   claim if sound is :thump(it) { identical(result.samples, percussion.thump(it.tone)) }
   claim if sound is :squeeze(it) { identical(result.samples, percussion.squeeze(it.tone)) }
 
+  // So is a pat, which comes from the center.
+  claim if sound is :pat(it) {
+    identical(result.samples, percussion.pat(it)) and result.pan == 0.0
+  }
+
   // No sound is muted.
   claim result.gain >= 0.02
 
@@ -25,6 +30,7 @@ pub fn clip_of(sound: Sound) -> Clip {
       pan: pan_of(thump.place),
     }
     :squeeze(thump) => Clip { samples: percussion.squeeze(thump.tone), gain: 0.25 }
+    :pat(tone) => Clip { samples: percussion.pat(tone), gain: 0.28 }
     :voice(note) => Clip {
       samples: sing(note.vocable, note.pitch, F64(note.ms) / 1000.0, note.singer.place),
       gain: loudness(note),

@@ -52,3 +52,23 @@ test "a note is sung at its pitch, to its syllable and for its length" {
   expect 0.97 < heard_hertz(samples) / 220.0 < 1.03 and samples.size == 7200
   expect samples != voice_of(:morag, vocable: :hi).samples
 }
+
+// The energy of a sound's loudest 30 ms.
+fn loudest(clip: Clip) -> F64 {
+  var most = 0.0
+  for chunk in clip.samples.chunks(720) {
+    var energy = 0.0
+    for sample in chunk { energy += (clip.gain * F64(sample)).powi(2) }
+    most = max(most, energy)
+  }
+
+  most
+}
+
+test "a pat is softer than the player's thump, and louder than all five voices" {
+  length = 540 + 10 * each(0..23)
+  (pat, own) = (clip_of(:pat(tone_of(length))), clip_of(:thump(thump_at(0, length: length))))
+  var singing = 0.0
+  for singer in Neighbor.all { singing += loudest(voice_of(singer)) }
+  expect 2.0 * pat.gain < own.gain and 2.0 * singing < loudest(pat) < loudest(own)
+}

@@ -25,6 +25,21 @@ pub fn thump(tone: Tone) -> List<F32> {
   finished(samples, 0.001, 0.02)
 }
 
+// A flat hand on the cloth. It holds its note where a thump dies away, so that it can be soft and
+// still be heard, even under the player's own thump as that lags on a slow device.
+pub fn pat(tone: Tone) -> List<F32> {
+  (frequency, ring) = (frequency_of(tone), F64(tone.ring_ms) / 1000.0)
+  slap = hiss(F64(tone.slap_hertz), 0.12)
+  samples = List.filled_by(slap.size, at => {
+    time = F64(at) / sample_rate
+    angle = tau * frequency * time
+    note = angle.sin() + 0.35 * (2.0 * angle).sin() + 0.25 * (3.0 * angle).sin()
+    note * (-0.7 * time / ring).exp() + 0.3 * slap[at] * (-120.0 * time).exp()
+  })
+
+  finished(samples, 0.003, 0.04)
+}
+
 // Water being pressed out by a lean, with the section's note sagging as it tightens.
 pub fn squeeze(tone: Tone) -> List<F32> {
   frequency = frequency_of(tone)

@@ -2,13 +2,14 @@
 import ../rules/cloth { Place }
 import ../rules/leader { Verse, beats_in_line }
 import ../rules/neighbors { Neighbor }
+import ../rules/pats { pats_of }
 import ../rules/session { Session, count_in_beats }
-import ../rules/tone
+import ../rules/tone { Tone }
 import ../rules/waulking { Stroke, Thump, sounds_like, thump_on }
 import ./tune { Vocable, pitch_of, ticks_in_beat }
 
 pub data Voice { singer: Neighbor, vocable: Vocable, pitch: Int, ms: Int }
-pub type Sound = thump(Thump) | squeeze(Thump) | voice(Voice) | knock
+pub type Sound = thump(Thump) | squeeze(Thump) | pat(Tone) | voice(Voice) | knock
 
 // A sound that's to be heard `delay_ms` from now.
 pub data Cue { sound: Sound, delay_ms: Int = 0 }
@@ -62,6 +63,31 @@ pub fn beat_cues(now: Session) -> List<Cue> {
   prove thumps_in(notes).is_empty()
   prove thumps_in(cues + notes) == thumps_in(cues)
   cues + notes
+}
+
+// The pats that follow a beat. They're asked for as it begins, with the rest of its sounds.
+pub fn pat_cues(now: Session) -> List<Cue> {
+  claim result.map(cue => cue.sound)
+    == if pats_of(now) is some(it) {
+      [:pat(tone.tone_of(it.average)), :pat(tone.tone_of(it.coming))]
+    } else {
+      []
+    }
+
+  // They're heard half a beat and three quarters of a beat after it is, to the millisecond.
+  claim every at, cue in result {
+    (4 * (now.elapsed + cue.delay_ms - now.landing_ms()) - (2 + at) * now.beat_ms()).abs() < 4
+  }
+
+  pair = pats_of(now) else return []
+  landing = now.landing_ms() - now.elapsed
+  [
+    Cue { sound: :pat(tone.tone_of(pair.average)), delay_ms: landing + now.beat_ms() / 2 },
+    Cue {
+      sound: :pat(tone.tone_of(pair.coming)),
+      delay_ms: landing + (3 * now.beat_ms()).ceil_div(4),
+    },
+  ]
 }
 
 pub fn players_thump(now: Session) -> Thump {

@@ -121,3 +121,12 @@ test "the song closes on a chord, with no more thumps or knocks" {
     "seonag ho 69 at 220",
   ]
 }
+
+test "the pats come half a beat and three quarters of a beat after it lands, even on a late frame" {
+  (tweed, delay, offsets) = each((Tweed.crotal, 0, [440, 660]), (Tweed.minch, 400, [425, 638]))
+  var now = Session(tweed, 1)
+  now.allow_for(delay)
+  for _ in 0..4 { _ = now.advance(now.beat_ms()) }
+  _ = now.advance(each(0, 50))
+  expect pat_cues(now).map(cue => now.elapsed + cue.delay_ms - now.landing_ms()) == offsets
+}

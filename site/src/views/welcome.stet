@@ -20,6 +20,10 @@ pub view Welcome() {
       <dd>"Space or the table on every beat, as the ring closes, to pass the cloth."</dd>
       <dt><span class="press long"></span>"Hold"</dt>
       <dd>"a moment longer to lean on a section that's still slack."</dd>
+      <dt>"Pats"</dt>
+      <dd>
+        "by ear or in a lesson sound the average, then your next section. A rising pair means slack."
+      </dd>
       <dt>"Listen"</dt>
       <dd class="row">
         <button class="small" on.click={sounding.strike(measure.longest(game.now.woven))}>
