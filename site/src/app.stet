@@ -21,7 +21,7 @@ view Page() {
         <Bolts now={game.now}/>
       } else {
         <ThumpArea>
-          <Scene now={game.now} is_by_ear={game.is_by_ear}>
+          <Scene now={game.now} is_by_ear={not game.mode.shows_chalk(game.now)}>
             if game.phase == :playing { <Callout now={game.now} timing={game.timing}/> }
           </Scene>
         </ThumpArea>

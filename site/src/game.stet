@@ -3,6 +3,7 @@ import ./bests
 import ./music/score { Cue }
 import ./music/speaker { Speaker }
 import ./rules/measure
+import ./rules/mode { Mode }
 import ./rules/session { Session, Timing }
 import ./rules/tweed { Tweed }
 
@@ -17,8 +18,10 @@ const patience = 8
 pub var phase = Phase.welcome
 pub var now = Session(:crotal, new_seed())
 
-// Whether the differences between sections are hidden from the eye.
+// Whether "By ear alone" is on. A lesson leaves it as it is, and takes no notice of it.
 pub var is_by_ear = false
+var is_lesson = false
+pub live mode: Mode = if @is_lesson { :lesson } else if @is_by_ear { :by_ear } else { :chalk }
 
 // How the latest press was timed, until a count or a beat without one has gone by.
 pub var timing: Timing? = none
@@ -34,7 +37,7 @@ var idle_beats = 0
 
 // Only a finished song is measured, and only a fresh cloth is offered.
 tested claim @phase != :measured or @now.is_over()
-tested claim @phase != :welcome or @now.waulking.strokes.is_empty()
+tested claim @phase != :welcome or (@now.waulking.strokes.is_empty() and not @is_lesson)
 
 // The player is never told that they're keeping time when the latest beat was missed.
 tested claim if @phase == :playing and @timing == :on_beat {
@@ -55,6 +58,12 @@ pub fn play() {
   Window.scroll("html", 0, 0)
 }
 
+pub fn take_lesson() {
+  choose(@now.tweed)
+  @is_lesson = true
+  play()
+}
+
 pub fn pause() {
   if @phase != :playing { return }
   @now.break_off()
@@ -63,7 +72,7 @@ pub fn pause() {
 }
 
 fn finish() {
-  bests.record(@now.tweed, @is_by_ear, measure.spread(@now.cloth()))
+  if @mode.saves_best { bests.record(@now.tweed, @is_by_ear, measure.spread(@now.cloth())) }
   @phase = :measured
 }
 
@@ -77,6 +86,7 @@ pub fn set_by_ear(is_on: Bool) {
 
 pub fn start_over() {
   choose(@now.tweed)
+  @is_lesson = false
   @phase = :welcome
 }
 
@@ -122,7 +132,7 @@ fn advance(ms: Size) {
 // A device may report its delay only once sound has begun, or change it, so it's asked each time.
 fn begin_beat() {
   @now.allow_for(Speaker.delay_ms())
-  pats = if @is_by_ear { score.pat_cues(@now) } else { [] }
+  pats = if @mode.has_pats { score.pat_cues(@now) } else { [] }
   Speaker.play(score.beat_cues(@now) + pats)
 }
 

@@ -23,6 +23,7 @@ pub view Verdict(now: Session) {
       <strong>"{spread} mm"</strong>
       ". {advice(grade)}"
     </p>
+    if not game.mode.saves_best { <p>"This was a lesson, so it saves no best."</p> }
     <Figures now={now}/>
     <p class="misjudged">{misjudged(now.waulking.choices)}</p>
     <p class="muted">"An even bolt sounds one note from end to end."</p>

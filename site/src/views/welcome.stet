@@ -46,7 +46,10 @@ pub view Welcome() {
       />
       "By ear alone, with no chalk marks"
     </label>
-    <button class="primary" on.click={game.play()}>"Take your seat"</button>
+    <div class="starts">
+      <button class="primary" on.click={game.play()}>"Take your seat"</button>
+      <button on.click={game.take_lesson()}>"Take a lesson"</button>
+    </div>
   </section>
 }
 

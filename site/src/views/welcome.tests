@@ -58,21 +58,25 @@ test "turning on \"By ear alone\" brings a new cloth of the same tweed, which tu
   }
 }
 
-type Step = switch | choose(Tweed) | start_over | reload
+type Step = switch | choose(Tweed) | start_over | lesson | reload
 type Steps = List<Step> where it.size <= 6
 
-fn take_step(tab: BrowserTab, step: Step) {
+// Adds each cloth that comes on show to `seen`.
+fn take_step(tab: BrowserTab, step: Step, edit seen: List<List<Text?>>) {
   match step {
     :switch => tab.click(by_ear)
     :choose(tweed) => tab.click(css(".tweed", showing: tweed.called))
     :reload => tab.reload()
-    :start_over => {
-      tab.click("Take your seat")
+    :start_over | :lesson => {
+      tab.click(if step == :lesson { "Take a lesson" } else { "Take your seat" })
+      seen.push(shades(tab))
       tab.press("escape")
       wait(1500ms)
       tab.click("Start over")
     }
   }
+
+  seen.push(shades(tab))
 }
 
 // The cloth that's played is known by the thumps of its first beat.
@@ -83,11 +87,7 @@ test "a cloth that's played by ear has never been on show, and any other has" (
   set_time_limit(120s)
   tab = open_tab("/")
   var seen: List<List<Text?>> = [shades(tab)]
-  for step in steps {
-    take_step(tab, step)
-    seen.push(shades(tab))
-  }
-
+  for step in steps { take_step(tab, step, edit seen) }
   if tab.is_checked(by_ear) != is_by_ear { tab.click(by_ear) }
   tab.set_frame_rate(2)
   tab.click("Take your seat")

@@ -1,0 +1,101 @@
+import test_tabs { BrowserTab, css, open_tab, wait }
+import ./helpers {
+  SilentSpeaker, lengths, patted_lengths, pitch_by_shade, play_out, shades, thump, wait_for_count,
+}
+import ./music/speaker { Speaker }
+
+with test_tabs, Speaker = SilentSpeaker {}
+
+const by_ear = "By ear alone, with no chalk marks"
+const no_best = "This was a lesson, so it saves no best."
+
+fn take_lesson(is_by_ear: Bool = false) -> BrowserTab {
+  tab = open_tab("/")
+  tab.set_frame_rate(20)
+  if is_by_ear { tab.click(by_ear) }
+  tab.click("Take a lesson")
+  tab
+}
+
+// Whether the table has its chalk marks and its shades, or else the lamp and one shade.
+fn has_chalk(tab: BrowserTab) -> Bool {
+  is_marked = tab.count(css(".mark")) == 12
+  expect (Set.of(shades(tab)).size > 1) == is_marked and (tab.count(css(".lamp")) == 0) == is_marked
+  is_marked
+}
+
+test "a lesson is on a new cloth of the chosen tweed" {
+  tab = open_tab("/")
+  tab.click(css(".tweed", showing: "Minch"))
+  offered = shades(tab)
+  tab.click("Take a lesson")
+  expect shades(tab) != offered and shades(tab)[0]?.starts_with("hsl(188") == true
+}
+
+test "a lesson has pats throughout, and chalk until its second verse is counted in" {
+  set_time_limit(120s)
+  tab = take_lesson(is_by_ear: each(false, true))
+  woven = shades(tab).map(shade => 540 + pitch_by_shade(shade) / 16)
+  wait_for_count()
+  expect patted_lengths() == [woven.sum() / 12, woven[0], woven.sum() / 12, woven[1]]
+  thump(tab, 80ms)
+  tab.press("space")
+  tab.press("escape")
+  expect has_chalk(tab)
+  tab.click("Carry on")
+  wait_for_count()
+  tab.set_frame_rate(4)
+  for _ in 2..31 { thump(tab, 80ms) }
+  tab.press("space")
+  expect has_chalk(tab)
+  wait(900ms)
+  expect tab.is_visible("Ready… 1") and not has_chalk(tab)
+  pats = patted_lengths().size
+  wait(4 * 860ms)
+  tab.press("escape")
+  expect patted_lengths().size == pats + 4 and not has_chalk(tab)
+}
+
+test "a lesson's bolt is graded but saves no best, and the switch is left as it was" {
+  set_time_limit(120s)
+  is_by_ear = each(true, false)
+  tab = open_tab("/")
+  tab.store(:local, "bests", `{"spreads": {"heather": 40}}`)
+  saved = tab.stored(:local, "bests")
+  tab.click(css(".tweed", showing: "Heather"))
+  if is_by_ear { tab.click(by_ear) }
+  tab.click("Take a lesson")
+  wait(4 * 780ms + 240ms)
+  play_out(tab, () => patted_rise(), first_beat: 780ms)
+
+  waulked = lengths(tab, "waulked").sorted()
+  expect waulked[11] - waulked[0] < 40
+  expect tab.is_visible(no_best) and tab.count(css(".stars")) == 1
+  tab.click("Waulk another")
+  expect tab.stored(:local, "bests") == saved
+  expect tab.texts(css(".best")) == if is_by_ear { [] } else { ["best 40 mm"] }
+  expect tab.is_checked(by_ear) == is_by_ear and has_chalk(tab) != is_by_ear
+}
+
+// Whether the pats before this beat rose. Its own have been sent, but not yet heard. A verse's last
+// beat has none, so that one gets a stale answer.
+fn patted_rise() -> Bool {
+  pats = patted_lengths()
+  pats[pats.size - 3] > pats[pats.size - 4]
+}
+
+test "starting over leaves a lesson, and the next song saves its best" {
+  set_time_limit(120s)
+  tab = take_lesson(is_by_ear: true)
+  tab.press("escape")
+  wait(1500ms)
+  tab.click("Start over")
+  expect tab.is_checked(by_ear) and not has_chalk(tab)
+  tab.click("Take your seat")
+  expect not has_chalk(tab)
+  wait_for_count()
+  play_out(tab, () => true)
+  expect not tab.is_visible(no_best)
+  tab.click("Waulk another")
+  expect tab.count(css(".best")) == 1
+}
