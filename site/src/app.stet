@@ -2,7 +2,7 @@
 import ./game
 import ./music/speaker { BrowserSpeaker, Speaker }
 import ./views/bolts { Bolts }
-import ./views/cue { Callout }
+import ./views/cue { Callout, Remark }
 import ./views/scene { Scene }
 import ./views/song_panel { SongPanel }
 import ./views/thump_area { ThumpArea }
@@ -22,7 +22,10 @@ view Page() {
       } else {
         <ThumpArea>
           <Scene now={game.now} is_by_ear={not game.mode.shows_chalk(game.now)}>
-            if game.phase == :playing { <Callout now={game.now} timing={game.timing}/> }
+            if game.phase == :playing {
+              <Callout now={game.now} timing={game.timing}/>
+              if game.remark is some(outcome) { <Remark outcome={outcome}/> }
+            }
           </Scene>
         </ThumpArea>
       }

@@ -2,6 +2,7 @@
 import ./bests
 import ./music/score { Cue }
 import ./music/speaker { Speaker }
+import ./rules/choice { Outcome }
 import ./rules/measure
 import ./rules/mode { Mode }
 import ./rules/session { Session, Timing }
@@ -26,6 +27,9 @@ pub live mode: Mode = if @is_lesson { :lesson } else if @is_by_ear { :by_ear } e
 // How the latest press was timed, until a count or a beat without one has gone by.
 pub var timing: Timing? = none
 
+// What a lesson says of the latest choice, until the player presses again or lets a beat go by.
+pub var remark: Outcome? = none
+
 // What the player last kept a beat with. Letting go of anything else doesn't end a lean.
 var holder: Input? = none
 
@@ -44,11 +48,17 @@ tested claim if @phase == :playing and @timing == :on_beat {
   @now.hands != :raised or @now.waulking.strokes.last() is some(:tap | :lean)
 }
 
+// Only a lesson has remarks, and never while a press could still become a lean.
+tested claim if @phase == :playing and @remark is not none {
+  @is_lesson and not (@now.hands is :pressing(_, _) and @now.stroke() == :tap)
+}
+
 fn new_seed() -> u32 { u32(Random.below(1 << 32)) }
 
 pub fn play() {
   @clock = none
   @timing = none
+  @remark = none
   @idle_beats = 0
   @phase = :playing
   Speaker.hush()
@@ -94,6 +104,7 @@ pub fn press(input: Input, time: F64) {
   catch_up(time)
   if @phase != :playing { return }
   @idle_beats = 0
+  @remark = none
   Speaker.play([Cue { sound: :thump(score.players_thump(@now)) }])
   judged = @now.press(lag: lag_of(time)) else return
   @timing = judged
@@ -106,6 +117,7 @@ pub fn release(input: Input, time: F64) {
   before = copy @now
   @now.release(lag: lag_of(time))
   squeeze_if_leaned(before)
+  remark_if_chosen(before)
 }
 
 // How far the frames have run ahead of an event. A touch is usually a frame or two behind them.
@@ -124,7 +136,9 @@ fn advance(ms: Size) {
   before = copy @now
   is_new_beat = @now.advance(ms)
   squeeze_if_leaned(before)
+  remark_if_chosen(before)
   if not is_new_beat { return }
+  if not @now.is_passing { @remark = none }
   begin_beat()
   if before.is_singing() { notice_idleness() } else { @timing = none }
 }
@@ -140,6 +154,12 @@ fn begin_beat() {
 fn squeeze_if_leaned(before: Session) {
   if @now.leans() > before.leans() {
     Speaker.play([Cue { sound: :squeeze(score.players_squeeze(before)) }])
+  }
+}
+
+fn remark_if_chosen(before: Session) {
+  if @mode.has_remarks and @now.choices().size > before.choices().size {
+    @remark = @now.choices().last()?.outcome
   }
 }
 

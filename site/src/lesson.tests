@@ -99,3 +99,114 @@ test "starting over leaves a lesson, and the next song saves its best" {
   tab.click("Waulk another")
   expect tab.count(css(".best")) == 1
 }
+
+fn remarks(tab: BrowserTab) -> List<Text> { tab.texts(css(".remark")) }
+
+fn lesson_at_first_beat() -> BrowserTab {
+  tab = take_lesson()
+  wait_for_count()
+  tab
+}
+
+fn expected_remark(excess: F64, is_lean: Bool) -> Text {
+  if excess.abs() <= 3.0 { return "Either will do" }
+  feel = if excess > 0.0 { "slack" } else { "tight" }
+  if is_lean == (excess > 0.0) { "Yes, {feel}" } else { "No, it was {feel}" }
+}
+
+test "each stroke gets the remark that its section called for, and the pad says what it did" {
+  set_time_limit(120s)
+  tab = take_lesson()
+  var said = Set<Text>()
+
+  // Each press comes a little early, while the shades are still as its beat began.
+  wait(4 * 880ms + 150ms)
+  for beat in 0..32 {
+    shown = shades(tab).map(shade => 540 + pitch_by_shade(shade) / 16)
+    is_lean = beat % 5 < 2
+    expected = expected_remark(F64(shown[beat % 12]) - F64(shown.sum()) / 12.0, is_lean)
+    tab.key_down("space")
+    wait(250ms)
+    expect remarks(tab) == []
+    if not is_lean { tab.key_up("space") }
+    wait(80ms)
+    expect remarks(tab) == [expected]
+    if is_lean { tab.key_up("space") }
+    expect tab.texts(css(".pad strong")) == [if is_lean { "Leaned" } else { "Tapped" }]
+    wait(550ms)
+    expect remarks(tab) == [expected]
+    said.add(expected)
+  }
+
+  expect said.size == 5
+
+  // The last one stays for the first beat of the count, which lasts 860 ms.
+  wait(650ms)
+  expect remarks(tab).size == 1 and tab.texts(css(".callout")) == ["Ready… 1"]
+  wait(150ms)
+  expect remarks(tab) == [] and tab.texts(css(".callout")) == ["Ready… 2"]
+}
+
+test "a remark goes at the next press, even one off the beat, and at a miss or a pause" {
+  way = each("press", "miss", "pause")
+  tab = lesson_at_first_beat()
+  tab.press("space")
+  wait(500ms)
+  expect remarks(tab).size == 1
+  match way {
+    "press" => tab.press("space")
+    "miss" => wait(1100ms)
+    else => tab.press("escape")
+  }
+
+  expect remarks(tab) == []
+  if way == "pause" { tab.click("Carry on") }
+  always(() => remarks(tab) == [], () => wait(1s))
+}
+
+test "the stroke after a miss gets no remark, and the next one does" {
+  tab = lesson_at_first_beat()
+  wait(880ms)
+  always(() => remarks(tab) == [], () => thump(tab, 80ms))
+  thump(tab, 400ms)
+  expect remarks(tab).size == 1
+}
+
+test "a lean that's held to the end of its beat gets its remark, even with few frames" {
+  tab = lesson_at_first_beat()
+  tab.set_frame_rate(1)
+  tab.key_down("space")
+  wait(1100ms)
+  expect remarks(tab) is ["Yes, slack" | "No, it was tight" | "Either will do"]
+}
+
+test "no other song has remarks" {
+  tab = open_tab("/")
+  tab.set_frame_rate(20)
+  if each(false, true) { tab.click(by_ear) }
+  tab.click("Take your seat")
+  wait_for_count()
+  always(
+    () => remarks(tab) == [],
+    () => {
+      for held in [80ms, 400ms] { thump(tab, held) }
+    },
+  )
+
+  expect tab.is_visible("Leaned")
+}
+
+test "on a phone, a remark is legible, and covers neither the chalk nor the numbers" {
+  set_time_limit(120s)
+  tab = open_tab("/")
+  tab.resize(375, 667)
+  (seat, lesson) = (tab.bounding_box("Take your seat"), tab.bounding_box("Take a lesson"))
+  expect seat.y == lesson.y and not seat.overlaps(lesson)
+  tab.set_frame_rate(20)
+  tab.click("Take a lesson")
+  wait_for_count()
+  tab.press("space")
+  remark = tab.bounding_box(css(".remark"))
+  expect tab.bounding_box(css(".remark text")).height >= 14.0
+  expect not tab.bounding_boxes(css(".gauge .cursor, .tag")).any(it => it.overlaps(remark))
+}

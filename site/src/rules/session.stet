@@ -6,6 +6,7 @@
 //
 // A press or a release can reach the page after a later frame has. Its `lag` is how long before the
 // session's present time it really happened.
+import ./choice { Choice }
 import ./cloth { Cloth, is_nowhere_longer }
 import ./tweed { Tweed }
 import ./waulking { Stroke, Waulking, is_played, is_struck }
@@ -55,6 +56,8 @@ pub type Session {
   // No section is ever longer than it was woven, or than it was shown a moment ago.
   claim is_nowhere_longer(@waulking.cloth, @woven)
   claim every pub method { is_nowhere_longer(@cloth(), old @cloth()) }
+  // A choice is never judged while its press could still become a lean, so none is taken back.
+  claim every pub method { @choices().starts_with(old @choices()) }
   claim every method { @woven == old @woven and @tweed == old @tweed }
 
 pub fn Session.new(tweed: Tweed, seed: u32) -> Session {
@@ -123,6 +126,13 @@ pub fn Session.stroke(self) -> Stroke {
 // How many leans the player has given, counting one in this beat.
 pub fn Session.leans(self) -> Int {
   @waulking.strokes.count(stroke => stroke == :lean) + (if @stroke() == :lean { 1 } else { 0 })
+}
+
+// The choices that have been judged, counting one in this beat if it's known to be a tap or a lean.
+pub fn Session.choices(self) -> List<Choice> {
+  if @hands is :pressing(_, _) and @stroke() == :tap { return @waulking.choices }
+  judged = @waulking.judge(@stroke()) else return @waulking.choices
+  @waulking.choices + [judged]
 }
 
 // The cloth with the work that has been done so far in this beat.

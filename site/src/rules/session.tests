@@ -190,3 +190,20 @@ test "a stroke isn't judged after a miss, even across a count" {
   play(edit session, :tap)
   expect session.waulking.choices.size == judged + (if is_missed { 0 } else { 1 })
 }
+
+test "a press isn't judged until it's let go, or has become a lean" {
+  (held, outcome) = each((269, choice.Outcome.tap_on_slack), (300, choice.Outcome.lean_on_slack))
+  var session = session_on([704, 696, 700, 700, 700, 700, 700, 700, 700, 700, 700, 700], 1)
+  for _ in 0..4 { session.finish_beat() }
+  _ = session.advance(220)
+  _ = session.press()
+  for ms in 0..held {
+    expect session.choices().map(it => it.outcome) == if ms < 270 { [] } else { [outcome] }
+    _ = session.advance(1)
+  }
+
+  session.release()
+  expect session.choices() == [Choice { section: 0, outcome }]
+  session.finish_beat()
+  expect session.choices() == [Choice { section: 0, outcome }]
+}

@@ -1,4 +1,5 @@
 // What tells the player when to thump, and how the last thump went.
+import ../rules/choice { Outcome }
 import ../rules/session { Session, Timing, count_in_beats }
 import ./cloth_loop
 import ./motion
@@ -20,6 +21,22 @@ pub view Callout(now: Session, timing: Timing?) {
   if now.is_singing() and timing == :on_beat { return }
   <rect x="-112" y="119" width="224" height="42" rx="21"/>
   <text class="callout" y="148">{prompt(now, timing)}</text>
+}
+
+// This goes above the chalk, so that it covers neither the marks nor a callout.
+pub view Remark(outcome: Outcome) {
+  <g class="remark" class.wrong={outcome.is_mistake()}>
+    <rect x="-136" y="-196" width="272" height="50" rx="25"/>
+    <text y="-160">{words_for(outcome)}</text>
+  </g>
+}
+
+table words_for(outcome: Outcome) -> Str {
+  :lean_on_slack => "Yes, slack"
+  :tap_on_tight => "Yes, tight"
+  :tap_on_slack => "No, it was slack"
+  :lean_on_tight => "No, it was tight"
+  :either => "Either will do"
 }
 
 pub fn prompt(now: Session, timing: Timing?) -> Text {
