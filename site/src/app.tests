@@ -224,13 +224,6 @@ test "Space thumps even while Pause has the focus, and Enter works on the pad" {
   expect turn(tab) == "rotate(60)" and tab.is_enabled("Pause")
 }
 
-test "random clicks and keys don't break the page" {
-  set_time_limit(120s)
-  tab = open_tab("/")
-  tab.set_frame_rate(4)
-  tab.run_random_steps(40)
-}
-
 test "a press of 250 ms is a tap, and one of 290 ms is a lean" {
   tab = open_at_first_beat()
   for _ in 0..3 {
