@@ -112,6 +112,17 @@ fn is_players(sound: Sound) -> Bool {
   sound is :squeeze(_) or (sound is :thump(it) and it.place == 0)
 }
 
+fn lengths_by_sound(woven: List<Int>) -> List<Int> {
+  var table = Table { lengths: woven }
+  for call in Speaker.play.calls {
+    sounds = call.args.cues.map(cue => cue.sound)
+    if not sounds.any(is_players) { table.start_beat() }
+    for sound in sounds { table.hear(sound) }
+  }
+
+  table.lengths
+}
+
 test "the sounds of a whole song account for every millimeter of the finished bolt" {
   set_time_limit(120s)
   tab = open_at_first_beat()
@@ -121,14 +132,23 @@ test "the sounds of a whole song account for every millimeter of the finished bo
     beats % 5 < 2
   }, misses: each(0, 3))
 
-  var table = Table { lengths: lengths(tab, "woven") }
-  for call in Speaker.play.calls {
-    sounds = call.args.cues.map(cue => cue.sound)
-    if not sounds.any(is_players) { table.start_beat() }
-    for sound in sounds { table.hear(sound) }
-  }
+  expect lengths_by_sound(lengths(tab, "woven")) == lengths(tab, "waulked")
+}
 
-  expect table.lengths == lengths(tab, "waulked")
+test "the pats and remarks of a lesson do no work on the cloth" {
+  set_time_limit(120s)
+  tab = open_tab("/")
+  tab.set_frame_rate(20)
+  tab.click("Take a lesson")
+  wait_for_count()
+  var beats = 0
+  play_out(tab, () => {
+    beats += 1
+    beats % 5 < 2
+  }, misses: 1)
+
+  expect heard().any(sound => sound is :pat(_))
+  expect lengths_by_sound(lengths(tab, "woven")) == lengths(tab, "waulked")
 }
 
 test "the player's own sounds are sent with no delay" {
