@@ -82,7 +82,10 @@ pub fn pause() {
 }
 
 fn finish() {
-  if @mode.saves_best { bests.record(@now.tweed, @is_by_ear, measure.spread(@now.cloth())) }
+  if @mode.saves_best {
+    bests.record(@now.tweed, @is_by_ear, measure.spread(@now.cloth()))
+  }
+
   @phase = :measured
 }
 

@@ -83,7 +83,12 @@ pub fn players_pitches() -> List<Int> {
 // Plays from the first beat to the measuring. `leans` is asked as each thump is heard.
 // `misses` is how many beats to let go by at the start of each verse. Another tweed needs its
 // own `first_beat`.
-pub fn play_out(tab: BrowserTab, leans: fn() -> Bool, misses: Int = 0, first_beat: Duration = 880ms) {
+pub fn play_out(
+  tab: BrowserTab,
+  leans: fn() -> Bool,
+  misses: Int = 0,
+  first_beat: Duration = 880ms,
+) {
   sing_out(tab, leans, misses: misses, first_beat: first_beat)
   wait(3s)
 }

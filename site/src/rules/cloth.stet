@@ -51,6 +51,7 @@ pub fn Cloth.pass(edit self) {
 pub fn Cloth.strike(edit self, place: Place, force: Force) {
   claim @passes == old @passes
   claim @length_at(place) == max(felted_length, old @length_at(place) - force)
+  claim 0 <= old @total() - @total() <= force
   claim every other in 0..section_count {
     other == @section_at(place) or @lengths[other] == (old @lengths)[other]
   }

@@ -3,9 +3,9 @@
 import ./session { Session }
 
 pub table Mode | has_pats: Bool | has_remarks: Bool | saves_best: Bool {
-  chalk | false | false | true
-  by_ear | true | false | true
-  lesson | true | true | false
+  chalk        | false          | false             | true
+  by_ear       | true           | false             | true
+  lesson       | true           | true              | false
 }
 
 // Whether the chalk marks and the shades are on show.
@@ -21,5 +21,7 @@ pub fn Mode.shows_chalk(self, now: Session) -> Bool {
 
 // A song that saves a best has no remarks, and none that's played by ear ever shows its chalk.
 pub proof fn a_best_by_ear_has_no_help_for_the_eye(mode: Mode, now: Session) {
-  claim if mode.saves_best { not mode.has_remarks and (mode == :chalk or not mode.shows_chalk(now)) }
+  claim if mode.saves_best {
+    not mode.has_remarks and (mode == :chalk or not mode.shows_chalk(now))
+  }
 }

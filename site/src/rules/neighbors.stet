@@ -26,6 +26,7 @@ fn is_beside_seam(section: Section) -> Bool { section is 0 | 11 }
 pub fn Neighbor.force(self, verse: Verse, section: Section, luck: Int) -> Force {
   // Only Effie ever lets a beat go by.
   claim result > 0 or self == :effie
+  claim result <= if self == :effie { 6 } else { 3 }
 
   is_heavy = match self {
     :peigi => verse.beat % 3 == 2

@@ -1,6 +1,7 @@
 // The two pats between beats, by which a player can compare the coming section with the average.
 import ./cloth { Length, section_count }
 import ./session { Session }
+import ./waulking
 
 pub data Pats { average: Length, coming: Length }
 
@@ -46,5 +47,11 @@ pub proof fn following_the_pats_is_never_wrong(now: Session, ms: Size) {
       and if next.waulking.judge(if pats.is_rising() { :lean } else { :tap }) is some(judged) {
         judged.outcome is not :tap_on_slack | :lean_on_tight
       }
+  }
+
+  // Nobody sits where the coming section lies, so it arrives just as it was patted.
+  prove waulking.force_at(11, now.waulking.neighbors_thumps()) == 0
+  prove if next_beat(now, ms) is some(next) and next.is_singing() and pats_of(now) is some(pats) {
+    next.waulking.strokes.last() == :miss or next.waulking.cloth.length_at(0) == pats.coming
   }
 }

@@ -61,7 +61,7 @@ pub type Session {
   claim every method { @woven == old @woven and @tweed == old @tweed }
 
 pub fn Session.new(tweed: Tweed, seed: u32) -> Session {
-  claim result.woven == result.waulking.cloth and result.tweed == tweed
+  claim result.woven == result.waulking.cloth and result.tweed == tweed and not result.is_singing()
   claim result.woven.lengths == tweed.weave(seed)
 
   fresh = Waulking(tweed.weave(seed), seed)
@@ -130,6 +130,14 @@ pub fn Session.leans(self) -> Int {
 
 // The choices that have been judged, counting one in this beat if it's known to be a tap or a lean.
 pub fn Session.choices(self) -> List<Choice> {
+  spec is_known = @hands is :lifted(_) or @stroke() == :lean
+  claim result
+    == if is_known and @waulking.judge(@stroke()) is some(it) {
+      @waulking.choices + [it]
+    } else {
+      @waulking.choices
+    }
+
   if @hands is :pressing(_, _) and @stroke() == :tap { return @waulking.choices }
   judged = @waulking.judge(@stroke()) else return @waulking.choices
   @waulking.choices + [judged]

@@ -81,6 +81,8 @@ pub fn Waulking.neighbors_thumps(self) -> List<Thump> {
     thump.force > 0 and (any neighbor: Neighbor { neighbor.place == thump.place })
   }
 
+  claim result.sum(thump => Int(thump.force)) <= 18
+
   verse = @verse else return []
   var thumps = List<Thump>()
   for neighbor in Neighbor.all {
@@ -111,6 +113,9 @@ pub fn Waulking.struck_cloth(self, stroke: Stroke) -> Cloth {
   claim result.passes == @cloth.passes and is_nowhere_longer(result, @cloth)
   claim is_struck(result, self, stroke)
 
+  // One beat lowers the average by under 3 mm, which is why the pats before it can be trusted.
+  claim 0 <= @cloth.total() - result.total() <= 28
+
   // The player's section gets just the player's work.
   claim result.length_at(0) == max(cloth.felted_length, @cloth.length_at(0) - stroke.force)
 
@@ -118,6 +123,7 @@ pub fn Waulking.struck_cloth(self, stroke: Stroke) -> Cloth {
   var struck = @cloth
   for at, thump in thumps {
     invariant struck.length_at(0) == @cloth.length_at(0)
+    invariant 0 <= @cloth.total() - struck.total() <= thumps[..at].sum(it => Int(it.force))
     invariant every place in 0..section_count {
       struck.length_at(place) == max(540, @cloth.length_at(place) - force_at(place, thumps[..at]))
     }
@@ -143,6 +149,7 @@ pub fn Waulking.judge(self, stroke: Stroke) -> Choice? {
 pub spec fn is_played(after: Waulking, before: Waulking, stroke: Stroke) -> Bool {
   is_struck(after.cloth, before, stroke)
     and after.cloth.passes == before.cloth.passes + (if stroke == :miss { 0 } else { 1 })
+    and 0 <= before.cloth.total() - after.cloth.total() <= 28
     and after.strokes == before.strokes + [stroke]
     and after.choices
       == if before.judge(stroke) is some(judged) {

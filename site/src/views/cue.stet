@@ -33,10 +33,10 @@ pub view Remark(outcome: Outcome) {
 
 table words_for(outcome: Outcome) -> Str {
   :lean_on_slack => "Yes, slack"
-  :tap_on_tight => "Yes, tight"
-  :tap_on_slack => "No, it was slack"
+  :tap_on_tight  => "Yes, tight"
+  :tap_on_slack  => "No, it was slack"
   :lean_on_tight => "No, it was tight"
-  :either => "Either will do"
+  :either        => "Either will do"
 }
 
 pub fn prompt(now: Session, timing: Timing?) -> Text {
