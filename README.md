@@ -13,7 +13,7 @@ It's written in Stet, whose pages are experimental. It has only been tried in Ch
 
 - **Tap** Space, the table or the pad within 150 ms of the beat, to pass the cloth. If you miss, it stays where it is, and the neighbors pound the same sections again.
 - **Hold** for 270 ms to lean. A lean passes the cloth, as a tap does, and takes 10 mm from your section where a tap takes 1. A lean that has been shown is never taken back, even if its release was just slow to reach a busy page.
-- **Listen.** Slack cloth rings and tight cloth thuds. Chalk marks compare each section with the average, unless you play by ear alone.
+- **Listen.** Slack cloth rings and tight cloth thuds. Chalk marks compare each section with the average, unless you play by ear alone, when pats do that for your next section.
 - **By ear alone** has bests of its own. Turning it on always brings a new cloth of the chosen tweed, so a cloth that's played by ear has never had its chalk marks or its shades on show. Turning it off keeps the cloth, and shows its chalk.
 - **Pause** with Escape. The circle also waits if you leave the window, or press nothing for about eight beats. "Start over" is off for the first second and a half, so that a stray thump can't lose the cloth.
 
@@ -44,6 +44,7 @@ The song is sent early, to allow for a delay of up to 400 ms that the device rep
 - **Your own thump still lags by the whole delay,** since it can't be sent before you give it.
 - Above 200 ms, a beat lasts at least the delay plus 450 ms, to leave room for a lean. Above 400 ms, the game plays as it does for 400, and a sentence above the pad says that the sound is late.
 - The delay is read at the start of each beat of a count, whose first knock may be late. If it grows during a verse, the sound may be late until the next count.
+- Near 400 ms, your own thump lags on to the first pat, and blurs its pitch.
 - With a long delay, a beat's sounds have only 20 or 30 ms in hand. A frame that's later than that makes them late by the difference, and the voices, which start ahead of the beat, can be some 40 ms late.
 
 ## The rules, and how they're checked
@@ -72,6 +73,13 @@ The sound:
 - A delay of 200 ms or less changes neither the pace nor the moment that presses are judged by. A longer one never quickens a beat, or lengthens one beyond the delay plus 450 ms.
 - Unless the browser says that it has no sound, the speaker starts each sound that it's sent once. It asks for each to start after its own delay, less an allowance for the device's, though that time may already have gone by. The timing isn't proved for its first 120 ms plus the device's delay, when sounds may wait for the limiter to open. This proof relies on Stet's experimental model of a page, and stops short of Web Audio's own calls.
 
+Pats and choices:
+
+- Each tap or lean that's played is judged once, by your section as its beat began and by the 3 mm rule, unless you missed the sung beat before it. A press isn't judged while it could still become a lean, and no judgment is taken back.
+- Whenever a stroke is judged, the beat before it had pats, and leaning just if they rose is never a mistake. That holds across misses, counts and pauses.
+- Just the beats that are named above have pats, with the tones that are named there. They're due half a beat and three quarters of a beat after the moment that presses are judged by, to the millisecond, and come from the center. That the page sends them by ear and in a lesson, and in no other song, is only tested.
+- A song with chalk shows it throughout, a lesson only until its first verse ends, and a song by ear never. No kind of song both saves a best and has remarks. That the page goes by those rules, and picks the right kind of song, is only tested.
+
 The leader:
 
 - She picks each verse, including the first, from the cloth as it is then: a line for each 15 cm still to shrink, rounded up, from two lines to eight. She sings it in full, at four beats to a line, and then stops if, and only if, 5 cm or less is left.
@@ -80,13 +88,16 @@ The leader:
 The measuring:
 
 - A bolt's spread is the greatest difference between any two sections. That the page shows, grades and saves that figure is only tested.
+- The section that's picked as misjudged most often has the most mistakes, and the lowest number in a tie. None is picked only if there's no mistake. The sentence, the figures and each section's counts are only tested.
 
 ### Only tested
 
 - **game.stet, which joins the rules to the keys, the clock and the speaker.** One test replays all the sounds of a song on a plain model of the table, and has to arrive at the bolt that's measured. Others cover the mouse, fingers, pauses and small screens, and that a missed beat is never reported as kept.
 - **What reaches the device.** site/test/sound.mjs plays the built page into a recording, on a clock of its own. It checks that the beat that's heard is the one that's judged, that a press is timed by when it was made, that a pause brings silence, and the allowance for a device's delay, a thump's pitch, the panning, and that nothing clips.
 - **Slow headphones.** site/test/delay.mjs plays each tweed by ear in the same way, with delays up to 400 ms that arrive at different times. It checks that the count's knocks are heard within 25 ms of the ring closing, and that taps and leans are judged by them. Page tests cover a change mid-verse, and the sentence about late sound.
-- **That a cloth that's played by ear has never been on show.** A test draws the steps that lead to a song, and knows the cloth by its sound.
+- **How the pats sound.** site/test/pats.mjs records whole songs, on Crotal with no delay and on Minch with 400 ms. It checks the first verse's timing, that every pat's pitch can be measured over the rest, to 1 mm on Crotal and 3 mm on Minch, and that nothing clips. It also checks their loudness on Crotal, and that a pause silences them.
+- **Lessons.** Page tests cover what a remark says, when it comes and goes, and that no best is saved. The plain model of the table, which ignores pats and remarks, has to arrive at a lesson's bolt too.
+- **That a cloth that's played by ear has never been on show.** A test draws the steps that lead to a song, including lessons, and knows the cloth by its sound.
 - The tune and the singing, the mix, the weaving, the grades and the saved bests.
 - That the figures and drawings agree with the cloth.
 - That the game can be won by ear. One test earns five stars from nothing but the pitch of its own thumps.
@@ -101,4 +112,4 @@ Nobody has judged the sound by ear, or played on a real phone or real wireless h
 
 In site/src, rules/ has the game, with no vars or views, and music/ has the tune and the synthesizer. game.stet has the state and the clock, and views/ draws it. The recorder in site/test is JavaScript, because it has to stand in for part of the browser.
 
-The page uses Stet's look and icons. It leaves out extra/data_table, because the measurements are a drawing of the bolt and not a table; widgets/dialog, because a pause should leave the cloth in view; widgets/toasts, because the warning of late sound mustn't cover the table or the pad; and widgets/shortcuts, which doesn't hear a key being let go.
+The page uses Stet's look and icons. It leaves out extra/data_table, because the measurements are a drawing of the bolt and not a table; widgets/dialog, because a pause should leave the cloth in view; widgets/toasts, because the warning of late sound mustn't cover the table or the pad, and a remark belongs on the table; and widgets/shortcuts, which doesn't hear a key being let go.
