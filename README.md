@@ -9,6 +9,10 @@ A rhythm game about waulking, the Hebridean way of shrinking new tweed by thumpi
 
 It's written in Stet, whose pages are experimental. It has only been tried in Chromium.
 
+## Open question
+
+Should a cloth be allowed a second try by ear? The measuring shows its lengths and its shades, and a cloth that's played by ear must never have been on show. That rule is kept, so "Try this cloth again" turns "By ear alone" off. A second try by ear that saved no best would keep the bests honest, but needs the rule to be relaxed.
+
 ## How to play
 
 - **Tap** Space, the table or the pad within 150 ms of the beat, to pass the cloth. If you miss, it stays where it is, and the neighbors pound the same sections again.
@@ -18,6 +22,15 @@ It's written in Stet, whose pages are experimental. It has only been tried in Ch
 - **Pause** with Escape. The circle also waits if you leave the window, or press nothing for about eight beats. "Start over" is off for the first second and a half, so that a stray thump can't lose the cloth.
 
 A song takes about a minute and a half. The bolt is then measured, and graded by how much its longest and shortest sections differ. There are three tweeds, each with its own pace and musical mode, and the browser remembers your best for each. Nothing else is saved, so a song doesn't outlast a reload.
+
+## Trying a cloth again
+
+"Try this cloth again", beside "Waulk another", stops any sounding of a bolt and goes back to the first screen, which says "The same cloth again". The cloth that was just measured is on the table as it came off the loom, with section 1 in your hands.
+
+- The song starts from the first verse, and Effie daydreams and wakes on the same sung beats. So the same taps, leans and misses give the same bolt, on every try.
+- It's played, measured and graded as any other song is, and can set a best, even after a lesson. Its figures count only its own strokes, but for "Last try", which is the spread of the previous finished song on this cloth, and never of another. A cloth's first song has no such figure.
+- **Another try always has chalk,** and its best is one with chalk. The button turns "By ear alone" off, since the cloth has now been on show, and it stays off until you turn it on.
+- You can try as often as you like. The cloth is forgotten at a reload, and whenever a new one is brought: by any tweed's button, "Take a lesson", "Waulk another", "Start over" or turning on "By ear alone".
 
 ## Learning by ear
 
