@@ -50,6 +50,7 @@ test "a lesson has pats throughout, and chalk until its second verse is counted 
   expect has_chalk(tab)
   wait(900ms)
   expect tab.is_visible("Ready… 1") and not has_chalk(tab)
+  expect tab.texts(css(".hint")) == ["lean when the pats rise"]
   pats = patted_lengths().size
   wait(4 * 860ms)
   tab.press("escape")

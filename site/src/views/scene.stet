@@ -42,7 +42,7 @@ view Lamp() {
   <path class="oil" d="M0 -46Q32 -14 27 8Q22 28 0 29Q-22 28 -27 8Q-32 -14 0 -46Z"/>
   <circle cy="-62" r="140" fill="url(#glow)"/>
   <path class="flame" d="M0 -92Q22 -54 0 -50Q-22 -54 0 -92Z"/>
-  <text class="hint" y="116">"lean on the ones that ring"</text>
+  <text class="hint" y="116">"lean when the pats rise"</text>
 }
 
 view Table() {
