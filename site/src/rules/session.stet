@@ -8,6 +8,7 @@
 // session's present time it really happened.
 import ./choice { Choice }
 import ./cloth { Cloth, is_nowhere_longer }
+import ./measure
 import ./tweed { Tweed }
 import ./waulking { Stroke, Waulking, is_played, is_struck }
 
@@ -34,7 +35,8 @@ pub type Timing = early | on_beat | late
 pub type Hands = raised | pressing(since: Int, leans_at: Int) | lifted(Stroke)
 
 // `counts_left` is how many beats, with this one, the leader has still to count before the singing.
-// `is_passing` says whether this beat began with a pass.
+// `is_passing` says whether this beat began with a pass. `last_try` is the spread of the previous
+// song on this cloth, and is kept here so that it goes when the cloth does.
 pub type Session {
   pub readonly tweed: Tweed,
   pub readonly woven: Cloth,
@@ -44,6 +46,7 @@ pub type Session {
   pub readonly hands: Hands = :raised,
   pub readonly is_passing: Bool = false,
   pub readonly delay_ms: Delay = 0,
+  pub readonly last_try: Size? = none,
 }
   // A beat is only ever kept while it's being sung, and by a press that was in time.
   claim @hands == :raised or (@counts_left == 0 and @waulking.verse is not none)
@@ -66,6 +69,14 @@ pub fn Session.new(tweed: Tweed, seed: u32) -> Session {
 
   fresh = Waulking(tweed.weave(seed), seed)
   Session { tweed, woven: fresh.cloth, waulking: fresh }
+}
+
+// Another try at this cloth, from the loom, once its song is over.
+pub fn Session.again(self) -> Session {
+  require @is_over()
+
+  fresh = Waulking(@woven.lengths, @waulking.seed)
+  Session { tweed: @tweed, woven: fresh.cloth, waulking: fresh, last_try: measure.spread(@cloth()) }
 }
 
 // When in the beat everyone thumps, which is the moment that presses are judged by.

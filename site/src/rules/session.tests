@@ -1,3 +1,5 @@
+import random
+
 // Crotal's first beats last 880 ms, and land after 220 unless the device is slow.
 fn at_first_beat(delay: Delay = 0) -> Session {
   var session = Session(:crotal, 1)
@@ -206,4 +208,78 @@ test "a press isn't judged until it's let go, or has become a lean" {
   expect session.choices() == [Choice { section: 0, outcome }]
   session.finish_beat()
   expect session.choices() == [Choice { section: 0, outcome }]
+}
+
+// Plays to the end of the song. `choose` is asked for each sung beat's stroke.
+fn play_song(edit session: Session, choose: fn(Waulking) -> Stroke) {
+  while not session.is_over() {
+    if session.is_singing() {
+      play(edit session, choose(session.waulking))
+    } else {
+      session.finish_beat()
+    }
+  }
+}
+
+test "another try begins just as the first did, apart from knowing its spread" (
+  tweed: Tweed,
+  seed: u32,
+  delay: Delay,
+) {
+  var session = Session(tweed, seed)
+  session.allow_for(delay)
+  play_song(edit session, _ => :lean)
+  lengths = session.cloth().lengths.sorted()
+  expect session.last_try is none
+  expect session.again() == Session { ..Session(tweed, seed), last_try: lengths[11] - lengths[0] }
+}
+
+test "the same strokes give the same bolt on every try, despite pauses and a slow device" (
+  tweed: Tweed,
+  seed: u32,
+  strokes: List<Stroke>,
+  delay: Delay,
+) {
+  var first = Session(tweed, seed)
+  play_song(edit first, it => strokes.get(it.strokes.size) else :lean)
+  var later = copy first
+  for pause_every in [5, 7] {
+    later = later.again()
+    later.allow_for(delay)
+    for beat, stroke in first.waulking.strokes {
+      if beat % pause_every == 0 { later.break_off() }
+      while later.counts_left > 0 { later.finish_beat() }
+      play(edit later, stroke)
+    }
+
+    expect later.waulking == first.waulking
+  }
+}
+
+// Searches for a way to play that leaves this spread, by leaning on slack cloth with some slips.
+fn finished_with(spread: Int, start: Session) -> Session {
+  var dice = random.new(1)
+  for _ in 0..2000 {
+    var session = copy start
+    slips = dice.below(60)
+    play_song(edit session, it => {
+      is_slack = 12 * it.cloth.length_at(0) > it.cloth.total()
+      if is_slack != (dice.below(100) < slips) { :lean } else { :tap }
+    })
+
+    if measure.spread(session.cloth()) == spread { return session }
+  }
+
+  panic("some way of playing leaves that spread")
+}
+
+test "the last try is the song just before, and not the first or the best" {
+  var session = Session(:heather, 1), last_tries = List<Size?>()
+  for spread in [40, 18, 60, 25] {
+    finished = finished_with(spread, session)
+    last_tries.push(finished.last_try)
+    session = finished.again()
+  }
+
+  expect last_tries == [none, 40, 18, 60]
 }

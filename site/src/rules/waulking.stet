@@ -27,14 +27,14 @@ pub spec fn sounds_like(thump: Thump, cloth: Cloth) -> Bool {
 }
 
 // `verse` is none once the song is over, and `sung` has the length of each verse that has ended.
-// `choices` has the strokes that were judged.
+// `choices` has the strokes that were judged, and `seed` decides when Effie daydreams.
 pub type Waulking {
   pub readonly cloth: Cloth,
   pub readonly verse: Verse?,
   pub readonly sung: List<Lines> = [],
   pub readonly strokes: List<Stroke> = [],
   pub readonly choices: List<Choice> = [],
-  seed: u32,
+  pub readonly seed: u32,
 }
   // The song never stops while the cloth is more than 5 cm too long.
   claim @verse is not none or leader.shrinking_needed(@cloth) <= 50
