@@ -33,6 +33,8 @@ h2 { margin: 0; font: 500 1.6rem/1.15 var(--font-heading); }
 .panel { grid-area: panel; display: flex; flex-direction: column; gap: 1rem; }
 .panel button.primary { min-height: 2.75rem; font-size: 1rem; }
 .panel p { margin: 0; }
+.starts { display: grid; grid-template-columns: 1fr 1fr; gap: 0.6rem; }
+.starts button { min-height: 2.75rem; font-size: 1rem; }
 .stage { grid-area: stage; margin-inline: -0.75rem; user-select: none; -webkit-user-select: none; }
 .stage svg { display: block; width: 100%; max-height: 56dvh; }
 

@@ -39,9 +39,12 @@ var clock: F64? = none
 // How many beats have been sung since the player last pressed anything.
 var idle_beats = 0
 
-// Only a finished song is measured, and only a fresh cloth is offered.
+// Only a finished song is measured, and only an unworked cloth is offered.
 tested claim @phase != :measured or @now.is_over()
 tested claim @phase != :welcome or (@now.waulking.strokes.is_empty() and not @is_lesson)
+
+// A cloth that has been measured is only ever played with chalk.
+tested claim @now.last_try is none or @mode == :chalk
 
 // The player is never told that they're keeping time when the latest beat was missed.
 tested claim if @phase == :playing and @timing == :on_beat {
@@ -99,6 +102,14 @@ pub fn set_by_ear(is_on: Bool) {
 
 pub fn start_over() {
   choose(@now.tweed)
+  @is_lesson = false
+  @phase = :welcome
+}
+
+// The measuring has shown this cloth's lengths and shades, so it can't be played by ear.
+pub fn try_again() {
+  @now = @now.again()
+  @is_by_ear = false
   @is_lesson = false
   @phase = :welcome
 }

@@ -35,15 +35,25 @@ pub view Verdict(now: Session) {
         <Icon name={icons.volume_2}/>"Hear it now"
       </button>
     </div>
-    <button
-      class="primary"
-      on.click={
-        sounding.stop()
-        game.start_over()
-      }
-    >
-      "Waulk another"
-    </button>
+    <div class="starts">
+      <button
+        on.click={
+          sounding.stop()
+          game.try_again()
+        }
+      >
+        "Try this cloth again"
+      </button>
+      <button
+        class="primary"
+        on.click={
+          sounding.stop()
+          game.start_over()
+        }
+      >
+        "Waulk another"
+      </button>
+    </div>
   </section>
 }
 
@@ -73,6 +83,10 @@ view Figures(now: Session) {
     <dd>"{choice.count_of(choices, :lean_on_tight)}"</dd>
     <dt>"Taps on slack cloth"</dt>
     <dd>"{choice.count_of(choices, :tap_on_slack)}"</dd>
+    if now.last_try is some(spread) {
+      <dt>"Last try"</dt>
+      <dd>"{spread} mm"</dd>
+    }
   </dl>
 }
 

@@ -5,8 +5,9 @@ dd { margin: 0; color: var(--faded); }
 .press { width: 0.65rem; height: 0.65rem; border-radius: 1rem; background: var(--wool); }
 .press.long { width: 1.8rem; background: var(--gorse); }
 
-.starts { display: grid; grid-template-columns: 1fr 1fr; gap: 0.6rem; }
-.starts button { min-height: 2.75rem; font-size: 1rem; }
+.again { display: grid; }
+.again strong { color: var(--gorse); font: italic 1.15rem var(--font-heading); }
+.again small { color: var(--faded); }
 
 .tweeds { display: grid; grid-template-columns: repeat(3, 1fr); gap: 0.6rem; }
 

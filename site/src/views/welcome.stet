@@ -37,6 +37,12 @@ pub view Welcome() {
     <div class="tweeds" role="group" aria-label="Tweed">
       for choice in Tweed.all { <TweedButton choice={choice}/> }
     </div>
+    if game.now.last_try is not none {
+      <p class="again">
+        <strong>"The same cloth again"</strong>
+        <small>"You've seen it now, so playing by ear would bring a new one."</small>
+      </p>
+    }
     <label>
       <input
         type="checkbox"
