@@ -2,7 +2,7 @@
 import test_tabs { BrowserTab, css, open_tab, wait }
 import ./helpers {
   SilentSpeaker, figure, heard, lengths, open_at_first_beat, patted_lengths, play_out,
-  players_pitches, shades, thump, turn, wait_for_count,
+  players_pitches, shades, thump, turn,
 }
 import ./music/speaker { Speaker }
 
@@ -10,16 +10,21 @@ with test_tabs, Speaker = SilentSpeaker {}
 
 const try_again = "Try this cloth again"
 const same_cloth = "The same cloth again"
+const by_ear = "By ear alone, with no chalk marks"
 
-// Presses a button that starts a song on Crotal, and waits for its first beat.
-fn start(tab: BrowserTab, button: Str = "Take your seat") {
+// Presses a button that starts a song, and waits for its first beat.
+fn start(tab: BrowserTab, button: Str = "Take your seat", beat: Duration = 880ms) {
   tab.set_frame_rate(20)
   tab.click(button)
-  wait_for_count()
+  wait(4 * beat + 240ms)
 }
 
 fn chalk(tab: BrowserTab) -> List<Text?> {
   List.filled_by(12, n => tab.attribute(css(".mark:nth-of-type({n + 1})"), "y2"))
+}
+
+fn is_slack(tab: BrowserTab, section: Int) -> Bool {
+  tab.count(css(".mark.slack:nth-of-type({section + 1})")) == 1
 }
 
 fn spread(tab: BrowserTab) -> Int {
@@ -59,18 +64,16 @@ test "each try is compared with the one just before, and the best of them is sav
   tab.click(css(".tweed", showing: "Heather"))
   var spreads = List<Int>()
   for plan in ["all", "slack", "all but one", "most slack"] {
-    tab.set_frame_rate(20)
-    tab.click("Take your seat")
-    wait(4 * 780ms + 240ms)
+    start(tab, beat: 780ms)
     var beats = 0
     play_out(tab, () => {
       beats += 1
-      is_slack = tab.count(css(".mark.slack:nth-of-type({(beats - 1) % 12 + 1})")) == 1
+      is_marked = is_slack(tab, (beats - 1) % 12)
       match plan {
         "all" => true
-        "slack" => is_slack
+        "slack" => is_marked
         "all but one" => beats % 12 != 1
-        else => is_slack != (beats % 7 == 0)
+        else => is_marked != (beats % 7 == 0)
       }
     }, first_beat: 780ms)
 
@@ -142,4 +145,65 @@ test "trying again stops a bolt that's sounding" {
   tab.click(try_again)
   wait(4s)
   expect heard().size == in_song + 3
+}
+
+test "whatever brings a new cloth forgets the old one" {
+  set_time_limit(120s)
+  way = each("Crotal", "Minch", "lesson", "by ear", "Waulk another", "Start over", "reload")
+  tab = open_at_first_beat()
+  play_out(tab, () => true)
+  forgotten = lengths(tab, "woven")
+  tab.click(try_again)
+  expect tab.is_visible(same_cloth)
+  match way {
+    "Crotal" | "Minch" => tab.click(css(".tweed", showing: way))
+    "lesson" => start(tab, button: "Take a lesson")
+    "by ear" => tab.click(by_ear)
+    "Waulk another" => {
+      start(tab)
+      play_out(tab, () => true)
+      tab.click("Waulk another")
+    }
+    "Start over" => {
+      start(tab)
+      thump(tab, 80ms)
+      tab.press("escape")
+      wait(1500ms)
+      tab.click("Start over")
+    }
+    else => tab.reload()
+  }
+
+  expect not tab.is_visible(same_cloth)
+  beat = if way == "Minch" { 700ms } else { 880ms }
+  if way != "lesson" { start(tab, beat: beat) }
+  play_out(tab, () => true, first_beat: beat)
+  expect lengths(tab, "woven") != forgotten and last_try(tab) is none
+}
+
+test "a cloth that has been measured is tried again with chalk, and sets no best by ear" {
+  set_time_limit(120s)
+  tab = open_tab("/")
+  tab.click(by_ear)
+  is_lesson = each(false, true)
+  start(tab, button: if is_lesson { "Take a lesson" } else { "Take your seat" })
+  play_out(tab, () => false)
+  (woven, earlier, pats) = (lengths(tab, "woven"), spread(tab), patted_lengths().size)
+  tab.click(try_again)
+  expect tab.is_visible(same_cloth) and not tab.is_checked(by_ear)
+  start(tab)
+  var beats = 0
+  play_out(tab, () => {
+    expect tab.count(css(".mark")) == 12
+    beats += 1
+    is_slack(tab, (beats - 1) % 12)
+  })
+
+  best = spread(tab)
+  expect best < earlier and last_try(tab) == "{earlier} mm"
+  expect lengths(tab, "woven") == woven and patted_lengths().size == pats
+  tab.click(try_again)
+  expect tab.texts(css(".best")) == ["best {best} mm"]
+  tab.click(by_ear)
+  expect tab.texts(css(".best")) == if is_lesson { [] } else { ["best {earlier} mm"] }
 }
