@@ -34,13 +34,15 @@ h2 { margin: 0; font: 500 1.6rem/1.15 var(--font-heading); }
 .panel button.primary { min-height: 2.75rem; font-size: 1rem; }
 .panel p { margin: 0; }
 .starts { display: grid; grid-template-columns: 1fr 1fr; gap: 0.6rem; }
-.starts button { min-height: 2.75rem; font-size: 1rem; }
+.starts button { min-height: 2.75rem; font-size: 1rem; white-space: normal; }
 .stage { grid-area: stage; margin-inline: -0.75rem; user-select: none; -webkit-user-select: none; }
 .stage svg { display: block; width: 100%; max-height: 56dvh; }
 
 @media (min-width: 40rem) and (orientation: landscape) {
   main { grid-template: "title stage" auto "panel stage" 1fr / minmax(17rem, 25rem) minmax(45%, 94dvh); }
   main > header { padding-block: max(0rem, 50dvh - 18.5rem) 0.5rem; }
+  /* The measuring is the tallest panel, and needs the room above the title. */
+  main.measured > header { padding-top: max(0rem, 50dvh - 24rem); }
   h1 { font-size: clamp(1.5rem, 5.6dvh, 2.8rem); }
   .stage { position: sticky; top: 0.75rem; align-self: start; margin: 0; }
   .stage svg { height: calc(100dvh - 1.5rem); max-height: none; }

@@ -13,7 +13,12 @@ import ./views/welcome { Welcome }
 with Speaker = BrowserSpeaker {}
 
 view Page() {
-  <main class="dark" on.keydown={key_down(event)} on.keyup={key_up(event)}>
+  <main
+    class="dark"
+    class.measured={game.phase == :measured}
+    on.keydown={key_down(event)}
+    on.keyup={key_up(event)}
+  >
     <weave.Patterns/>
     <header><h1>"Thumping the Tweed"</h1></header>
     <div class="stage">

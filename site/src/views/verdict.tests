@@ -1,4 +1,4 @@
-import test_tabs { css, open_tab, wait }
+import test_tabs { BrowserTab, css, open_tab, wait }
 import ../helpers {
   SilentSpeaker, figure, lengths, mistakes, open_at_first_beat, play_out, players_pitches,
   wait_for_count,
@@ -156,4 +156,58 @@ test "on a phone, the numbers, the lengths, the counts and their key are legible
   labels = tab.bounding_boxes(css(".number, .length, .mistakes text, .key"))
   expect labels.all(it => it.height >= 12.0)
   expect not tab.overflows_horizontally(css("html"))
+}
+
+// Plays a song, leaning on the beats that `leans` picks, and returns how many verses it took.
+fn verses_after(tab: BrowserTab, button: Str, leans: fn(Int) -> Bool) -> Int {
+  tab.resize(1280, 800)
+  tab.set_frame_rate(20)
+  tab.click(button)
+  wait_for_count()
+  var beats = 0
+  play_out(tab, () => {
+    beats += 1
+    leans(beats)
+  })
+
+  figure(tab, "Lines in each verse").split(',').list().size
+}
+
+fn expect_buttons_in_view(tab: BrowserTab, width: F64, height: F64) {
+  (again, another) = (tab.bounding_box("Try this cloth again"), tab.bounding_box("Waulk another"))
+  expect again.y == another.y and not again.overlaps(another)
+  for box in [again, another] {
+    expect box.x >= 0.0 and box.x + box.width <= width
+    expect box.y >= 0.0 and box.y + box.height <= height
+  }
+
+  expect not tab.overflows_horizontally(css("html"))
+}
+
+fn expect_buttons_in_reach(tab: BrowserTab) {
+  expect tab.bounding_box(css("main")).y == 0.0
+  expect_buttons_in_view(tab, 1280.0, 800.0)
+  tab.resize(375, 667)
+  tab.scroll_by(css("h1"), 0.0, 2000.0)
+  expect_buttons_in_view(tab, 375.0, 667.0)
+  tab.resize(320, 568)
+  (panel, another) = (tab.bounding_box(css(".panel")), tab.bounding_box("Waulk another"))
+  expect another.x + another.width <= panel.x + panel.width
+}
+
+test "both buttons are in view on a laptop and in reach on a phone, after a lesson and another try" {
+  set_time_limit(240s)
+  tab = open_tab("/")
+  expect verses_after(tab, "Take a lesson", beat => beat % 5 < 2) == 6
+  expect_buttons_in_reach(tab)
+  tab.click("Try this cloth again")
+  expect verses_after(tab, "Take your seat", beat => beat % 5 < 2) == 6
+  expect_buttons_in_reach(tab)
+}
+
+test "both buttons are still in view after a lesson of eight verses" {
+  set_time_limit(240s)
+  tab = open_tab("/")
+  expect verses_after(tab, "Take a lesson", beat => beat % 8 == 0) == 8
+  expect_buttons_in_reach(tab)
 }
