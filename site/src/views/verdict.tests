@@ -211,3 +211,20 @@ test "both buttons are still in view after a lesson of eight verses" {
   expect verses_after(tab, "Take a lesson", beat => beat % 8 == 0) == 8
   expect_buttons_in_reach(tab)
 }
+
+test "a double click on \"Try this cloth again\" doesn't lose the cloth" {
+  set_time_limit(240s)
+  (width, height) = each((1280, 800), (375, 667))
+  tab = open_at_first_beat()
+  play_out(tab, () => true)
+  tab.resize(width, height)
+  tab.scroll_by(css("h1"), 0.0, 2000.0)
+  tab.hover("Try this cloth again")
+  for _ in 0..2 {
+    tab.pointer_down()
+    tab.pointer_up()
+    wait(100ms)
+  }
+
+  expect tab.is_visible("The same cloth again")
+}

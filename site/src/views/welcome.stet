@@ -37,12 +37,6 @@ pub view Welcome() {
     <div class="tweeds" role="group" aria-label="Tweed">
       for choice in Tweed.all { <TweedButton choice={choice}/> }
     </div>
-    if game.now.last_try is not none {
-      <p class="again">
-        <strong>"The same cloth again"</strong>
-        <small>"You've seen it now, so playing by ear would bring a new one."</small>
-      </p>
-    }
     <label>
       <input
         type="checkbox"
@@ -52,6 +46,13 @@ pub view Welcome() {
       />
       "By ear alone, with no chalk marks"
     </label>
+    // This lies where "Try this cloth again" was, so that a double click misses the switch.
+    if game.now.last_try is not none {
+      <p class="again">
+        <strong>"The same cloth again"</strong>
+        <small>"You've seen it now, so playing by ear would bring a new one."</small>
+      </p>
+    }
     <div class="starts">
       <button class="primary" on.click={game.play()}>"Take your seat"</button>
       <button on.click={game.take_lesson()}>"Take a lesson"</button>
