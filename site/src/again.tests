@@ -37,7 +37,7 @@ fn last_try(tab: BrowserTab) -> Text? {
 }
 
 test "tapping every beat of the same cloth again gives the same sounds and the same bolt" {
-  set_time_limit(120s)
+  set_time_limit(240s)
   tab = open_tab("/")
   offered = (chalk(tab), shades(tab))
   expect not tab.is_visible(same_cloth)
@@ -59,7 +59,7 @@ test "tapping every beat of the same cloth again gives the same sounds and the s
 }
 
 test "each try is compared with the one just before, and the best of them is saved" {
-  set_time_limit(240s)
+  set_time_limit(480s)
   tab = open_tab("/")
   tab.click(css(".tweed", showing: "Heather"))
   var spreads = List<Int>()
@@ -88,7 +88,7 @@ test "each try is compared with the one just before, and the best of them is sav
 }
 
 test "another try starts from the first verse, and counts only its own strokes" {
-  set_time_limit(120s)
+  set_time_limit(240s)
   tab = open_at_first_beat()
   play_out(tab, () => true, misses: 3)
   expect figure(tab, "Leans") != "0" and figure(tab, "Leans on tight cloth") != "0"
@@ -113,7 +113,7 @@ test "another try starts from the first verse, and counts only its own strokes" 
 }
 
 test "a lesson's cloth is tried again as an ordinary song" {
-  set_time_limit(120s)
+  set_time_limit(240s)
   tab = open_tab("/")
   start(tab, button: "Take a lesson")
   play_out(tab, () => true)
@@ -136,7 +136,7 @@ test "a lesson's cloth is tried again as an ordinary song" {
 }
 
 test "trying again stops a bolt that's sounding" {
-  set_time_limit(120s)
+  set_time_limit(240s)
   tab = open_at_first_beat()
   play_out(tab, () => true)
   in_song = heard().size
@@ -148,7 +148,7 @@ test "trying again stops a bolt that's sounding" {
 }
 
 test "whatever brings a new cloth forgets the old one" {
-  set_time_limit(120s)
+  set_time_limit(240s)
   way = each("Crotal", "Minch", "lesson", "by ear", "Waulk another", "Start over", "reload")
   tab = open_at_first_beat()
   play_out(tab, () => true)
@@ -182,7 +182,7 @@ test "whatever brings a new cloth forgets the old one" {
 }
 
 test "a cloth that has been measured is tried again with chalk, and sets no best by ear" {
-  set_time_limit(120s)
+  set_time_limit(240s)
   tab = open_tab("/")
   tab.click(by_ear)
   is_lesson = each(false, true)

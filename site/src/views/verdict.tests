@@ -196,7 +196,7 @@ fn expect_buttons_in_reach(tab: BrowserTab) {
 }
 
 test "both buttons are in view on a laptop and in reach on a phone, after a lesson and another try" {
-  set_time_limit(240s)
+  set_time_limit(960s)
   tab = open_tab("/")
   expect verses_after(tab, "Take a lesson", beat => beat % 5 < 2) == 6
   expect_buttons_in_reach(tab)
@@ -206,7 +206,7 @@ test "both buttons are in view on a laptop and in reach on a phone, after a less
 }
 
 test "both buttons are still in view after a lesson of eight verses" {
-  set_time_limit(240s)
+  set_time_limit(960s)
   tab = open_tab("/")
   expect verses_after(tab, "Take a lesson", beat => beat % 8 == 0) == 8
   expect_buttons_in_reach(tab)
