@@ -62,10 +62,15 @@ pub type Session {
   // A choice is never judged while its press could still become a lean, so none is taken back.
   claim every pub method { @choices().starts_with(old @choices()) }
   claim every method { @woven == old @woven and @tweed == old @tweed }
+  claim every method {
+    @waulking.seed == old @waulking.seed and @last_try == old @last_try
+  }
+  // Nothing but the strokes shapes a cloth: not their timing, a pause, a delay or an earlier try.
+  claim identical(@waulking, waulking.replayed(@woven.lengths, @waulking.seed, @waulking.strokes))
 
 pub fn Session.new(tweed: Tweed, seed: u32) -> Session {
   claim result.woven == result.waulking.cloth and result.tweed == tweed and not result.is_singing()
-  claim result.woven.lengths == tweed.weave(seed)
+  claim result.woven.lengths == tweed.weave(seed) and result.last_try is none
 
   fresh = Waulking(tweed.weave(seed), seed)
   Session { tweed, woven: fresh.cloth, waulking: fresh }
@@ -74,9 +79,22 @@ pub fn Session.new(tweed: Tweed, seed: u32) -> Session {
 // Another try at this cloth, from the loom, once its song is over.
 pub fn Session.again(self) -> Session {
   require @is_over()
+  claim result.tweed == @tweed and result.woven.lengths == @woven.lengths
+  claim result.cloth().lengths == @woven.lengths and result.cloth().section_at(0) == 0
+  claim result.waulking.seed == @waulking.seed and result.counts_left == 4
+  claim result.waulking.sung.is_empty() and result.waulking.strokes.is_empty()
+  claim result.choices().is_empty()
+  claim result.last_try == some(measure.spread(@waulking.cloth))
 
   fresh = Waulking(@woven.lengths, @waulking.seed)
   Session { tweed: @tweed, woven: fresh.cloth, waulking: fresh, last_try: measure.spread(@cloth()) }
+}
+
+// Any two tries at a cloth that have had the same strokes have the same bolt and the same figures.
+pub proof fn same_strokes_give_the_same_bolt(a: Session, b: Session) {
+  require a.woven.lengths == b.woven.lengths and a.waulking.seed == b.waulking.seed
+  require a.waulking.strokes == b.waulking.strokes
+  claim identical(a.waulking, b.waulking)
 }
 
 // When in the beat everyone thumps, which is the moment that presses are judged by.

@@ -197,3 +197,20 @@ pub fn Waulking.play_beat(edit self, stroke: Stroke) {
     @verse = Verse { ..verse, beat: verse.beat + 1 }
   }
 }
+
+// What these strokes make of a cloth, from the loom.
+pub spec fn replayed(
+  lengths: [cloth.Length; section_count],
+  seed: u32,
+  strokes: [Stroke],
+) -> Waulking {
+  latest = strokes.last() else return Waulking(lengths, seed)
+  after_beat(replayed(lengths, seed, strokes[..strokes.size - 1]), latest)
+}
+
+// A spec function can't call a method that edits, so `replayed` goes through this.
+fn after_beat(before: Waulking, stroke: Stroke) -> Waulking {
+  var played = before
+  played.play_beat(stroke)
+  played
+}
