@@ -18,7 +18,7 @@ Should a cloth be allowed a second try by ear? The measuring shows its lengths a
 - **Tap** Space, the table or the pad within 150 ms of the beat, to pass the cloth. If you miss, it stays where it is, and the neighbors pound the same sections again.
 - **Hold** for 270 ms to lean. A lean passes the cloth, as a tap does, and takes 10 mm from your section where a tap takes 1. A lean that has been shown is never taken back, even if its release was just slow to reach a busy page.
 - **Listen.** Slack cloth rings and tight cloth thuds. Chalk marks compare each section with the average, unless you play by ear alone, when pats do that for your next section.
-- **By ear alone** has bests of its own. Turning it on always brings a new cloth of the chosen tweed, so a cloth that's played by ear has never had its chalk marks or its shades on show. Turning it off keeps the cloth, and shows its chalk.
+- **By ear alone** has bests of its own. Turning it on always brings a new cloth of the chosen tweed, so a cloth that's played by ear has never had its chalk marks or its shades on show. Turning it off keeps the cloth, and shows its chalk. "Try this cloth again" turns it off.
 - **Pause** with Escape. The circle also waits if you leave the window, or press nothing for about eight beats. "Start over" is off for the first second and a half, so that a stray thump can't lose the cloth.
 
 A song takes about a minute and a half. The bolt is then measured, and graded by how much its longest and shortest sections differ. There are three tweeds, each with its own pace and musical mode, and the browser remembers your best for each. Nothing else is saved, so a song doesn't outlast a reload.
@@ -103,6 +103,12 @@ The measuring:
 - A bolt's spread is the greatest difference between any two sections. That the page shows, grades and saves that figure is only tested.
 - The section that's picked as misjudged most often has the most mistakes, and the lowest number in a tie. None is picked only if there's no mistake. The sentence, the figures and each section's counts are only tested.
 
+Another try:
+
+- It begins with the same tweed, the same twelve lengths and the same luck for Effie, with section 1 in your hands and no verse, stroke or choice counted.
+- The same taps, leans and misses on the same cloth give the same bolt, verses and choices, whatever their timing, the pauses, the delay or the earlier tries.
+- A new cloth has no last try. Another try's is the spread of the finished song that it came from, and nothing in a song changes it or swaps the cloth. That the page shows that figure, and which buttons bring a new cloth, are only tested.
+
 ### Only tested
 
 - **game.stet, which joins the rules to the keys, the clock and the speaker.** One test replays all the sounds of a song on a plain model of the table, and has to arrive at the bolt that's measured. Others cover the mouse, fingers, pauses and small screens, and that a missed beat is never reported as kept.
@@ -110,12 +116,13 @@ The measuring:
 - **Slow headphones.** site/test/delay.mjs plays each tweed by ear in the same way, with delays up to 400 ms that arrive at different times. It checks that the count's knocks are heard within 25 ms of the ring closing, and that taps and leans are judged by them. Page tests cover a change mid-verse, and the sentence about late sound.
 - **How the pats sound.** site/test/pats.mjs records whole songs, on Crotal with no delay and on Minch with 400 ms. It checks the first verse's timing, that every pat's pitch can be measured over the rest, to 1 mm on Crotal and 3 mm on Minch, and that nothing clips. It also checks their loudness on Crotal, and that a pause silences them.
 - **Lessons.** Page tests cover what a remark says, when it comes and goes, and that no best is saved. The plain model of the table, which ignores pats and remarks, has to arrive at a lesson's bolt too.
-- **That a cloth that's played by ear has never been on show.** A test draws the steps that lead to a song, including lessons, and knows the cloth by its sound.
+- **That a cloth that's played by ear has never been on show.** A test draws the steps that lead to a song, including lessons, and knows the cloth by its sound. Another tries a cloth again after a song by ear and after a lesson, and checks that it has chalk and sets no best by ear.
+- **The two buttons of the measuring.** Chromium checks that they're in view at 1280 by 800 after songs of six and eight verses, and can be scrolled to on a phone. Page tests check that each stops a bolt's sounding.
 - The tune and the singing, the mix, the weaving, the grades and the saved bests.
 - That the figures and drawings agree with the cloth.
 - That the game can be won by ear. One test earns five stars from nothing but the pitch of its own thumps.
 
-No rule above rests on a check at run time. Stet still guards any index or sum that it can't prove safe, and nothing proves that those guards never fail.
+No rule above rests on a check at run time. Stet still guards any index or sum that it can't prove safe, and nothing proves that those guards never fail, so the proofs are about calls that return.
 
 ### Not checked
 
