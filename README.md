@@ -64,54 +64,57 @@ The song is sent early, to allow for a delay of up to 400 ms that the device rep
 
 ### Proved
 
+The proofs cover the game's rules and the speaker. That the page feeds those rules correctly, and then shows, plays and saves their answers, is only tested. The next section lists those jobs.
+
 The cloth:
 
 - A pass moves every section exactly one place on. The cloth is passed once for each tap or lean that's played, and at no other time.
-- Sections never change order, and nothing makes one longer, even as it's shown partway through a beat, across a pause or as the device's delay changes.
-- On each beat that's played, your section gets just your stroke. Every other section shrinks by just the thump that's given at its place, down to solid felt at 540 mm.
+- Sections never change order or grow longer, even partway through a beat, across a pause or as the device's delay changes.
+- On each beat that's played, your section shrinks by just your stroke, and every other by just the thump that's given at its place. Shrinking stops at 540 mm, which is solid felt.
 - Each neighbor thumps at her own place, as hard as her habit says, and only Effie ever lets a beat go by. The habits themselves are only tested.
 
 Your presses:
 
 - The first press that's made within 150 ms of a sung beat keeps it, and no other does. That holds even if it's slow to reach the game, as long as the beat hasn't ended.
-- It's a lean if it's let go after 270 ms or more, or is still held as the beat ends. Otherwise, or at a pause, it's played as it has been shown, and it's never shown as a lean in under 270 ms.
+- That press is a lean if it's let go after 270 ms or more, or is still held as the beat ends. If it's let go sooner, or a pause cuts it short, it counts as whatever the screen was showing.
+- No press is shown as a lean until 270 ms after it was made. But a shorter one can still become a lean, if its release is slow to reach the game.
 - Whatever the delay, even the latest press that's in time has 270 ms left in which to become a lean.
-- Which presses reach the game, and working out when they were made, are only tested.
 
 The sound:
 
-- Each thump in the song is given the tone of the section at its place, and its samples are made from that tone alone. A tighter section's tone always asks for a lower, duller and shorter sound. That the samples then sound so is only tested.
-- A beat's sounds include every thump that the neighbors give, once each, or one knock during a count. They're due within 16 ms after the moment that presses are judged by. That the page sends those sounds on every beat, your thump on every press and a squeeze on every lean, is only tested.
-- A delay that's given during a count is taken up, as far as 400 ms, and one that's given during the singing changes nothing. If a beat's thumps and knocks are asked for in its first 20 ms, they're due no sooner than the delay that was taken up. Reading the device's delay, and giving it on each beat, are only tested.
+- Each thump in the song has the tone of the section that it strikes, and its sound is made from that tone alone. A tighter section's tone is always set lower, duller and shorter. That it then sounds so is only tested.
+- A sung beat's sounds include each of the neighbors' thumps once, and a beat of a count has one knock. They're due on the beat that your presses are judged by, or at most 16 ms after it.
+- During a count, the game adjusts to the device's delay, as far as 400 ms. During the singing, it doesn't. The thumps and knocks leave time for that delay, as long as the page asks for them in the beat's first 20 ms.
 - A delay of 200 ms or less changes neither the pace nor the moment that presses are judged by. A longer one never quickens a beat, or lengthens one beyond the delay plus 450 ms.
-- Unless the browser says that it has no sound, the speaker starts each sound that it's sent once. It asks for each to start after its own delay, less an allowance for the device's, though that time may already have gone by. The timing isn't proved for its first 120 ms plus the device's delay, when sounds may wait for the limiter to open. This proof relies on Stet's experimental model of a page, and stops short of Web Audio's own calls.
+- If the browser has sound, the speaker starts each sound once. It asks for each to start when it's due, less an allowance for the device's delay. That doesn't prove that it's heard on time: the moment may already have gone by, and the allowance is only tested. The timing also isn't proved for the speaker's first 120 ms plus the device's delay, while it warms up. This proof relies on Stet's experimental model of a page, and stops short of Web Audio's own calls.
 
 Pats and choices:
 
-- Each tap or lean that's played is judged once, by your section as its beat began and by the 3 mm rule, unless you missed the sung beat before it. A press isn't judged while it could still become a lean, and no judgment is taken back.
-- Whenever a stroke is judged, the beat before it had pats, and leaning just if they rose is never a mistake. That holds across misses, counts and pauses.
-- Just the beats that are named above have pats, with the tones that are named there. They're due half a beat and three quarters of a beat after the moment that presses are judged by, to the millisecond, and come from the center. That the page sends them by ear and in a lesson, and in no other song, is only tested.
-- A song with chalk shows it throughout, a lesson only until its first verse ends, and a song by ear never. No kind of song both saves a best and has remarks. That the page goes by those rules, and picks the right kind of song, is only tested.
+- Each tap or lean that's played is judged once, by the 3 mm rule and by your section as its beat began, unless you missed the sung beat before it. A press isn't judged while it could still become a lean, and no judgment is taken back.
+- In a song with pats, every judged stroke has a pair on the beat before it. Leaning when they rose, and tapping when they didn't, is never called a mistake, even across misses, counts and pauses.
+- Pats follow just the beats that "Learning by ear" names, with the tones and the timing that it gives, to the millisecond. They come from the center.
+- A song with chalk shows it throughout, a lesson only until its first verse ends, and a song by ear never. No kind of song both saves a best and has remarks.
 
 The leader:
 
 - She picks each verse, including the first, from the cloth as it is then: a line for each 15 cm still to shrink, rounded up, from two lines to eight. She sings it in full, at four beats to a line, and then stops if, and only if, 5 cm or less is left.
-- Keeping time brings the song to an end. The proof allows about 1,900 kept beats, and that 300 are enough is only tested.
+- Keeping time brings the song to an end, within about 1,900 kept beats. That 300 are enough is only tested.
 
 The measuring:
 
-- A bolt's spread is the greatest difference between any two sections. That the page shows, grades and saves that figure is only tested.
-- The section that's picked as misjudged most often has the most mistakes, and the lowest number in a tie. None is picked only if there's no mistake. The sentence, the figures and each section's counts are only tested.
+- A bolt's spread is the greatest difference between any two sections.
+- The section that's picked as misjudged most often has the most mistakes, and the lowest number in a tie. None is picked only if there's no mistake.
 
 Another try:
 
-- It begins with the same tweed, the same twelve lengths and the same luck for Effie, with section 1 in your hands and no verse, stroke or choice counted.
+- It begins with the same tweed and the same twelve lengths, with section 1 in your hands and no verse, stroke or choice counted.
 - The same taps, leans and misses on the same cloth give the same bolt, verses and choices, whatever their timing, the pauses, the delay or the earlier tries.
-- A new cloth has no last try. Another try's is the spread of the finished song that it came from, and nothing in a song changes it or swaps the cloth. That the page shows that figure, and which buttons bring a new cloth, are only tested.
+- Effie daydreams and wakes on the same sung beats. That's proved only as far as you repeat your strokes. Nothing proves or tests it once you play differently.
+- A new cloth has no "Last try". On another try, it's the spread of the song just before on that cloth, and nothing in a song changes it or swaps the cloth. That the song just before was finished is checked at run time, each time that you try again.
 
 ### Only tested
 
-- **game.stet, which joins the rules to the keys, the clock and the speaker.** One test replays all the sounds of a song on a plain model of the table, and has to arrive at the bolt that's measured. Others cover the mouse, fingers, pauses and small screens, and that a missed beat is never reported as kept.
+- **How the page uses the rules,** which is mostly in game.stet. That takes in which presses reach the game and when they were made, reading the device's delay, sending each sound and pat, picking the kind of song and going by its rules, and which buttons bring a new cloth. One test replays all the sounds of a song on a plain model of the table, and has to arrive at the bolt that's measured. Others cover the mouse, fingers, pauses and small screens, and that a missed beat is never reported as kept.
 - **What reaches the device.** site/test/sound.mjs plays the built page into a recording, on a clock of its own. It checks that the beat that's heard is the one that's judged, that a press is timed by when it was made, that a pause brings silence, and the allowance for a device's delay, a thump's pitch, the panning, and that nothing clips.
 - **Slow headphones.** site/test/delay.mjs plays each tweed by ear in the same way, with delays up to 400 ms that arrive at different times. It checks that the count's knocks are heard within 25 ms of the ring closing, and that taps and leans are judged by them. Page tests cover a change mid-verse, and the sentence about late sound.
 - **How the pats sound.** site/test/pats.mjs records whole songs, on Crotal with no delay and on Minch with 400 ms. It checks the first verse's timing, that every pat's pitch can be measured over the rest, to 1 mm on Crotal and 3 mm on Minch, and that nothing clips. It also checks their loudness on Crotal, and that a pause silences them.
@@ -119,10 +122,10 @@ Another try:
 - **That a cloth that's played by ear has never been on show.** A test draws the steps that lead to a song, including lessons, and knows the cloth by its sound. Another tries a cloth again after a song by ear and after a lesson, and checks that it has chalk and sets no best by ear.
 - **The two buttons of the measuring.** Chromium checks that they're in view at 1280 by 800 after songs of six and eight verses, and can be scrolled to on a phone. Page tests check that each stops a bolt's sounding.
 - The tune and the singing, the mix, the weaving, the grades and the saved bests.
-- That the figures and drawings agree with the cloth.
+- That the figures and drawings agree with the song, including the spread, "Last try", each section's mistakes and the sentence about them.
 - That the game can be won by ear. One test earns five stars from nothing but the pitch of its own thumps.
 
-No rule above rests on a check at run time. Stet still guards any index or sum that it can't prove safe, and nothing proves that those guards never fail, so the proofs are about calls that return.
+Only the rule about "Last try" rests on a check at run time. Stet also checks any index or sum that it can't prove safe, and stops that step of the game if the check fails. The proofs don't rule that out, and cover only steps that finish.
 
 ### Not checked
 
