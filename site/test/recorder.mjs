@@ -1,107 +1,17 @@
-// Opens the built site in Chromium, and records its sound by way of studio.js.
-import { spawn } from "node:child_process";
-import { EventEmitter, once } from "node:events";
-import { existsSync } from "node:fs";
-import { mkdtemp, readFile, rm } from "node:fs/promises";
-import { createServer } from "node:http";
-import { tmpdir } from "node:os";
-import { delimiter, extname, join } from "node:path";
-
-const contentTypes = { ".html": "text/html", ".js": "text/javascript", ".css": "text/css" };
-
-async function serve(folder) {
-  const server = createServer(async (request, response) => {
-    const { pathname } = new URL(request.url, "http://127.0.0.1");
-    const file = join(folder, pathname === "/" ? "index.html" : pathname);
-    const body = await readFile(file).catch(() => null);
-    const type = contentTypes[extname(file)] ?? "application/octet-stream";
-    response.writeHead(body ? 200 : 404, { "content-type": type }).end(body);
-  });
-  await once(server.listen(0, "127.0.0.1"), "listening");
-  return server;
-}
-
-function findChromium() {
-  const names = ["chromium", "chromium-browser", "google-chrome", "chrome-headless-shell"];
-  const folders = process.env.PATH.split(delimiter);
-  const paths = names.flatMap((name) => folders.map((folder) => join(folder, name)));
-  const found = process.env.CHROME_PATH ?? paths.find((path) => existsSync(path));
-  if (!found) throw new Error("Put Chromium on PATH, or name it in CHROME_PATH.");
-  return found;
-}
-
-// Chromium takes DevTools commands on descriptor 3 and answers on 4, each ending in a zero byte.
-// It exits when they're closed, so it can't outlive this script.
-function startChromium(profile) {
-  const flags = [
-    "--headless",
-    "--disable-background-networking",
-    "--remote-debugging-pipe",
-    `--user-data-dir=${profile}`,
-  ];
-
-  // This is the setting that Stet's own browser tests go by.
-  if (process.env.STET_NO_BROWSER_SANDBOX === "1") flags.push("--no-sandbox");
-  const stdio = ["ignore", "ignore", "ignore", "pipe", "pipe"];
-  const child = spawn(findChromium(), flags, { stdio });
-
-  const pending = new Map();
-  const events = new EventEmitter();
-  let lastId = 0;
-  let unread = "";
-  child.stdio[4].setEncoding("utf8").on("data", (chunk) => {
-    const messages = chunk.split("\0");
-    messages[0] = unread + messages[0];
-    unread = messages.pop();
-    for (const { id, result, error, method } of messages.map((text) => JSON.parse(text))) {
-      if (method) events.emit(method);
-      else if (error) pending.get(id).reject(new Error(error.message));
-      else pending.get(id).resolve(result);
-    }
-  });
-  child.on("exit", () => pending.forEach(({ reject }) => reject(new Error("Chromium exited"))));
-
-  const send = (method, params = {}, sessionId = undefined) =>
-    new Promise((resolve, reject) => {
-      pending.set(++lastId, { resolve, reject });
-      child.stdio[3].write(`${JSON.stringify({ id: lastId, method, params, sessionId })}\0`);
-    });
-  return { child, send, events };
-}
+// Records the built site's sound in Chromium, by way of studio.js.
+import { openChromium } from "./chromium.mjs";
 
 const unpacked = (text) => new Float32Array(new Uint8Array(Buffer.from(text, "base64")).buffer);
 
 export async function openRecorder(site) {
-  const studio = await readFile(new URL("studio.js", import.meta.url), "utf8");
-  const server = await serve(site);
-  const profile = await mkdtemp(join(tmpdir(), "tweed-"));
-  const { child, send, events } = startChromium(profile);
+  const { openTab, close } = await openChromium(site, ["studio.js"]);
 
   // Each recording has a fresh tab. studio.js says what `take` holds.
   async function record(take) {
-    const { targetId } = await send("Target.createTarget", { url: "about:blank" });
-    const { sessionId } = await send("Target.attachToTarget", { targetId, flatten: true });
-    const inTab = (method, params) => send(method, params, sessionId);
-    await inTab("Page.enable");
-    await inTab("Page.addScriptToEvaluateOnNewDocument", { source: studio });
-    const navigated = once(events, "Page.frameNavigated");
-    await inTab("Page.navigate", { url: `http://127.0.0.1:${server.address().port}/` });
-    await navigated;
-    const { result, exceptionDetails } = await inTab("Runtime.evaluate", {
-      expression: `record(${JSON.stringify(take)}).then(JSON.stringify)`,
-      awaitPromise: true,
-    });
-    await send("Target.closeTarget", { targetId });
-    if (exceptionDetails) throw new Error(exceptionDetails.exception.description);
-    const { sides, ...rest } = JSON.parse(result.value);
+    const tab = await openTab();
+    const { sides, ...rest } = await tab.call("record", take).finally(tab.close);
     const [left, right] = sides.map(unpacked);
     return { left, right, ...rest };
-  }
-
-  async function close() {
-    await Promise.all([once(child, "exit"), send("Browser.close").catch(() => {})]);
-    server.close();
-    await rm(profile, { recursive: true, force: true, maxRetries: 5 });
   }
 
   return { record, close };
