@@ -1,0 +1,26 @@
+// Plays the built site in Chromium, and takes pictures of it. Stet's own page tests can't turn on a
+// contrast theme.
+import { openChromium } from "./chromium.mjs";
+
+const media = {
+  dark: { "forced-colors": "active", "prefers-color-scheme": "dark" },
+  light: { "forced-colors": "active", "prefers-color-scheme": "light" },
+  neither: { "forced-colors": "none" },
+};
+
+// `call` calls a function of player.js or eyes.js.
+export async function openViewer(site) {
+  const { openTab, close } = await openChromium(site, ["studio.js", "player.js", "eyes.js"]);
+  const { send, call } = await openTab();
+  const screen = { width: 1280, height: 800, deviceScaleFactor: 2, mobile: false };
+  await send("Emulation.setDeviceMetricsOverride", screen);
+
+  async function picture(theme) {
+    const features = Object.entries(media[theme]).map(([name, value]) => ({ name, value }));
+    await send("Emulation.setEmulatedMedia", { features });
+    await call("finishAnimations");
+    return (await send("Page.captureScreenshot", { optimizeForSpeed: true })).data;
+  }
+
+  return { call, picture, close };
+}
