@@ -24,3 +24,11 @@ test("tapping every beat on Crotal shows one star as earned, and four as not", a
   assert((await call("measure")) > 50);
   assert.deepEqual(await starsInEachTheme(), inEachTheme("solid hollow hollow hollow hollow"));
 });
+
+test("following the chalk on the next cloth shows all five as earned", async () => {
+  await call("step", { click: "Waulk another" });
+  await call("start", "Take your seat", 880);
+  await call("keep", { followsChalk: true });
+  assert((await call("measure")) <= 14);
+  assert.deepEqual(await starsInEachTheme(), inEachTheme("solid solid solid solid solid"));
+});

@@ -48,6 +48,25 @@ test "a player who goes only by the sound ends up with an even bolt" {
   expect figures[4].split(',').list().filter_map(lines => lines.trim().to_int()).sum() * 4 == beats
 }
 
+// The stars are read as text, which has no color. `slips` is how many beats in 16 are just tapped.
+test "at every grade, the stars that were earned differ in shape from the rest" {
+  set_time_limit(120s)
+  (slips, earned) = each((0, 5), (3, 4), (5, 3), (7, 2), (16, 1))
+  tab = open_at_first_beat()
+  var beats = 0
+  play_out(tab, () => {
+    beats += 1
+    rang_bright() and beats * 7 % 16 >= slips
+  })
+
+  spread = range_of(lengths(tab, "waulked"))
+  expect earned == 1 + [50, 32, 22, 14].count(limit => spread <= limit)
+  expect tab.name_of(css(".stars")) == "{earned} out of 5"
+  var is_solid = List<Bool>()
+  for star in tab.texts(css(".stars")).join("").chars { is_solid.push(star == '★') }
+  expect is_solid == List.filled_by(5, at => at < earned)
+}
+
 test "the bolt can be heard from end to end, until another is begun" {
   set_time_limit(120s)
   tab = open_at_first_beat()
