@@ -1,5 +1,5 @@
 .stars { color: var(--gorse); font-size: 1.75rem; letter-spacing: 0.1em; }
-.stars span { color: var(--line); }
+.stars span { color: var(--faded); }
 h2 { outline: none; }
 strong { color: var(--gorse); }
 dl { display: grid; grid-template-columns: auto 1fr; gap: 0; margin: 0; }

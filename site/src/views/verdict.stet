@@ -14,7 +14,7 @@ pub view Verdict(now: Session) {
   <section class="panel">
     <div>
       <p class="stars" role="img" aria-label="{grade.stars} out of 5">
-        {"★".repeat(grade.stars)} <span>{"★".repeat(5 - grade.stars)}</span>
+        {"★".repeat(grade.stars)} <span>{"☆".repeat(5 - grade.stars)}</span>
       </p>
       <h2 tabindex="-1" autofocus>"“{grade.title}.”"</h2>
     </div>
