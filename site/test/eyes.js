@@ -57,3 +57,46 @@ async function readStars(png) {
     return isInk([mean(0), mean(1)]) ? "solid" : "hollow";
   });
 }
+
+// While this is on, the words are white and all else is black, which shows where the letters are.
+function setStencil(isOn) {
+  const stencil = new CSSStyleSheet();
+  stencil.replaceSync(`
+    * { forced-color-adjust: none !important; color: white !important; background: none !important }
+    * { border-color: black !important; outline: none !important; box-shadow: none !important }
+    :root { background: black !important }
+    text { fill: white !important }
+    svg :not(g, text) { filter: brightness(0) }
+  `);
+  document.adoptedStyleSheets = isOn ? [stencil] : [];
+}
+
+// The contrast of each piece of text with what's next to its letters, or null if it's covered.
+// That's its contrast with all but the worst twentieth, so a line of the wood's grain doesn't count.
+async function readWords(png, stencilPng) {
+  const [colorAt, stencilAt] = await Promise.all([png, stencilPng].map(decode));
+  const isInk = (pixel) => stencilAt(pixel)[0] >= 250;
+  const isPaper = ([x, y]) =>
+    stencilAt([x, y])[0] === 0 && [[x - 2, y], [x + 2, y], [x, y - 2], [x, y + 2]].some(isInk);
+  const ascending = (numbers) => numbers.sort((a, b) => a - b);
+
+  const texts = textsIn(document.querySelector("main"));
+  return texts.filter((text) => !text.parentElement.closest(":disabled")).map((text) => {
+    const pixels = [...rangeOf(text).getClientRects()].flatMap(pixelsIn);
+    const [ink, paper] = [isInk, isPaper].map((is) => pixels.filter(is).map(colorAt).map(brightness));
+    const usualInk = ascending(ink)[ink.length >> 1];
+    const contrasts = ascending(paper.map((it) => contrast(it, usualInk)));
+    return [text.data.trim(), contrasts[Math.floor(contrasts.length / 20)] ?? null];
+  });
+}
+
+// For each match, the share that stands out from the page, of its box and 4 pixels above and below.
+async function readInk(png, selector) {
+  const colorAt = await decode(png);
+  const page = brightness(colorAt([0, 0]));
+  return [...document.querySelectorAll(selector)].map((element) => {
+    const { x, y, width, height } = element.getBoundingClientRect();
+    const pixels = pixelsIn(new DOMRect(x, y - 4, width, height + 8));
+    return pixels.filter((it) => contrast(brightness(colorAt(it)), page) >= 3).length / pixels.length;
+  });
+}

@@ -22,5 +22,15 @@ export async function openViewer(site) {
     return (await send("Page.captureScreenshot", { optimizeForSpeed: true })).data;
   }
 
-  return { call, picture, close };
+  // The words on the screen, each with its contrast in the worse of the two contrast themes.
+  async function words() {
+    await call("setStencil", true);
+    const stencil = await picture("dark");
+    await call("setStencil", false);
+    const dark = await call("readWords", await picture("dark"), stencil);
+    const light = await call("readWords", await picture("light"), stencil);
+    return dark.map(([text, ratio], at) => [text, ratio && Math.min(ratio, light[at][1])]);
+  }
+
+  return { call, picture, words, close };
 }
