@@ -10,12 +10,11 @@ after(close);
 const themes = ["dark", "light"];
 const click = (label) => call("step", { click: label });
 
-// Each of `wanted` is the start of some words that have to be there.
+// Checks every word that isn't covered. Each of `wanted` is the start of some that have to show.
 async function expectLegible(wanted) {
-  const seen = await words();
+  const seen = (await words()).filter(([, ratio]) => ratio !== null);
   assert.deepEqual(wanted.filter((start) => !seen.some(([text]) => text.startsWith(start))), []);
-  const named = seen.filter(([text]) => wanted.some((start) => text.startsWith(start)));
-  assert.deepEqual(named.filter(([, ratio]) => !(ratio >= 4.5)), []);
+  assert.deepEqual(seen.filter(([, ratio]) => ratio < 4.5), []);
 }
 
 // Gives each match a letter, from "a" for those with the least ink. Two have the same letter unless
@@ -31,9 +30,22 @@ async function expectLooks(selector, looks) {
   for (const theme of themes) assert.equal(await looksOf(selector, theme), looks, theme);
 }
 
-test("in a verse's second line, the lines that are sung, being sung and to come differ", async () => {
+test("every word of a count can be read", async () => {
   await click("Heather");
-  await call("start", "Take your seat", 780);
+  await click("Take your seat");
+  await expectLegible(["Ready…", "slack: lean on it", "Verse 1"]);
+});
+
+test("every word of a pause can be read, with the sentence about late sound", async () => {
+  await click("Pause");
+  await call("step", { latencyMs: 500 });
+  await call("pass", 250);
+  await expectLegible(["The circle waits for you", "Carry on", "Your sound is arriving late"]);
+});
+
+test("in a verse's second line, the lines that are sung, being sung and to come differ", async () => {
+  await call("step", { latencyMs: 0 });
+  await call("start", "Carry on", 780);
   await call("keep", { beats: 5 });
   await expectLooks(".lines span", "bcaaaaaa");
 });
@@ -42,19 +54,49 @@ test("the syllables that are being sung are marked", async () => {
   await expectLooks(".syllables span", "aabbaaa");
 });
 
-test("the measuring's titles, captions and key can be read", async () => {
+test("every word of the singing can be read", async () => {
+  await expectLegible(["Tapped", "Everyone", "bhó", "tight: just tap"]);
+});
+
+test("every word of the song's end can be read", async () => {
+  await call("keep", { followsChalk: true, beats: 20 });
   await call("keep", {});
+  await expectLegible(["That'll do.", "Hands off"]);
+});
+
+test("every word of the measuring can be read, while a bolt is sounding", async () => {
   await call("measure");
+  await click("Hear it now");
   const key = ["▼ Leans on tight cloth", "● Taps on slack cloth"];
   await expectLegible(["Off the loom", "Waulked", "sections within", "Mòrag's mark", ...key]);
 });
 
-test("the chosen tweed, its best and the six names can be read", async () => {
+test("every word of the first screen can be read, with a best and the same cloth again", async () => {
   await click("Try this cloth again");
   const names = ["You", "Peigi", "Effie", "Mòrag", "Seonag", "Kirsty"];
-  await expectLegible(["Heather", "Steady", "best ", ...names]);
+  await expectLegible(["Heather", "Steady", "best ", "The same cloth again", ...names]);
 });
 
-test("the chosen tweed is plainly the chosen one", async () => {
-  await expectLooks(".tweed span", "aba");
+test("the first screen shows how long a tap and a hold are", async () => {
+  await expectLooks(".press", "aa");
+});
+
+test("whichever tweed is chosen is plainly the chosen one", async () => {
+  for (const [tweed, looks] of [["Heather", "aba"], ["Minch", "aab"], ["Crotal", "baa"]]) {
+    await click(tweed);
+    await expectLooks(".tweed span", looks);
+  }
+});
+
+test("every word can be read by ear", async () => {
+  await click("By ear alone");
+  await expectLegible(["lean when the pats rise"]);
+});
+
+test("every word of a lesson can be read, with either kind of remark", async () => {
+  await call("start", "Take a lesson", 880);
+  await call("keep", { followsChalk: true, beats: 1 });
+  await expectLegible(["Yes, "]);
+  await call("keep", { beats: 3 });
+  await expectLegible(["No, "]);
 });
