@@ -90,13 +90,11 @@ async function readWords(png, stencilPng) {
   });
 }
 
-// For each match, the share that stands out from the page, of its box and 4 pixels above and below.
+// How much of each match stands out from the page, as the height of a bar with that much ink.
 async function readInk(png, selector) {
   const colorAt = await decode(png);
   const page = brightness(colorAt([0, 0]));
-  return [...document.querySelectorAll(selector)].map((element) => {
-    const { x, y, width, height } = element.getBoundingClientRect();
-    const pixels = pixelsIn(new DOMRect(x, y - 4, width, height + 8));
-    return pixels.filter((it) => contrast(brightness(colorAt(it)), page) >= 3).length / pixels.length;
-  });
+  const isInk = (pixel) => contrast(brightness(colorAt(pixel)), page) >= 3;
+  const boxes = [...document.querySelectorAll(selector)].map((it) => it.getBoundingClientRect());
+  return boxes.map((box) => pixelsIn(box).filter(isInk).length / box.width);
 }

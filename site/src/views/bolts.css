@@ -14,6 +14,12 @@ text { fill: var(--wool); text-anchor: middle; }
 .meter { font-size: 18px; }
 .wanted { stroke: var(--gorse); stroke-width: 3; stroke-dasharray: 8 6; }
 
+/* A contrast theme changes the page behind these, but no color of a drawing. */
+@media (forced-colors: active) {
+  .title, .caption, .key { fill: CanvasText; }
+  .wanted { stroke: CanvasText; }
+}
+
 @media (prefers-reduced-motion: no-preference) {
   .waulked .piece { animation: unroll 90ms linear backwards; }
 }

@@ -7,3 +7,7 @@ text { text-anchor: middle; }
 .legend.slack { fill: var(--gorse); }
 .label { fill: var(--faded); font-size: 16px; }
 .label.in-hand { fill: var(--wool); font-weight: 700; }
+
+@media (forced-colors: active) {
+  .label { fill: var(--wool); }
+}

@@ -9,3 +9,8 @@ text { fill: var(--faded); font: italic 24px var(--font-heading); text-anchor: m
 @media (prefers-reduced-motion: reduce) {
   .splash { display: none; }
 }
+
+/* A contrast theme changes the page behind the names, but no color of a drawing. */
+@media (forced-colors: active) {
+  text { fill: CanvasText; }
+}

@@ -36,3 +36,22 @@
 
 .habits { display: grid; gap: 0.5rem; margin: 0.75rem 0; padding: 0; list-style: none; color: var(--faded); }
 .habits em { color: var(--wool); font: italic 1.15rem var(--font-heading); }
+
+/* A contrast theme has too few colors to tell these apart, so they differ in shape. */
+@media (forced-colors: active) {
+  .lines span { border: 1px solid CanvasText; }
+  .lines :is(.sung, .current) { background: CanvasText; }
+  .lines .current { height: 0.9rem; margin-block: -0.25rem; }
+
+  /* The mark waits for the beat, but doesn't fade in, since the word would vanish halfway. */
+  .syllables span {
+    forced-color-adjust: none;
+    margin-inline: -0.2rem;
+    padding-inline: 0.2rem;
+    border-radius: 0.25rem;
+    color: CanvasText;
+    transition: color 0s, background-color 0s;
+  }
+
+  .syllables .current { background: CanvasText; color: Canvas; }
+}

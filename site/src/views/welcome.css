@@ -28,3 +28,17 @@ dd { margin: 0; color: var(--faded); }
 .tweed small { color: var(--faded); font-size: 0.75rem; }
 .tweed .best { color: var(--gorse); }
 dt:last-of-type, dd:last-of-type { align-self: center; }
+
+/* In a contrast theme, the chosen tweed has the page's two colors the other way round. */
+@media (forced-colors: active) {
+  .press, .press.long { background: CanvasText; }
+
+  .tweed[aria-pressed="true"] {
+    forced-color-adjust: none;
+    border-color: CanvasText;
+    outline-color: Highlight;
+    background: CanvasText;
+  }
+
+  .tweed[aria-pressed="true"] :is(span, small) { color: Canvas; }
+}
