@@ -138,6 +138,39 @@ test "the warning follows a delay that changes, even during a pause" {
   expect not tab.is_visible(late)
 }
 
+test "a delay that grows in a verse is warned of, until the next count takes it up" {
+  set_time_limit(120s)
+  tab = take_seat("Crotal", 0)
+  wait_to_hear(4, 0ms)
+  tab.press("space")
+  Headphones.set_delay(350)
+  wait(500ms)
+  expect tab.is_visible(late)
+
+  // These taps follow the ring, which hasn't moved.
+  wait(380ms)
+  tab.set_frame_rate(4)
+  for _ in 1..32 {
+    tab.press("space")
+    expect tab.is_visible("Tapped") and tab.is_visible(late)
+    wait(880ms)
+  }
+
+  tab.set_frame_rate(20)
+  wait(250ms)
+  expect tab.is_visible("Ready… 1") and not tab.is_visible(late)
+  always(
+    () => not tab.is_visible(late),
+    () => {
+      for beat in 0..4 {
+        wait_to_hear(4 + 32 + 4 + beat, 0ms)
+        tab.press("space")
+        expect tab.is_visible("Tapped")
+      }
+    },
+  )
+}
+
 test "the warning is in view, covers nothing, and moves neither the table nor the pad" {
   set_time_limit(120s)
   (width, height) = each((375, 553), (320, 568), (667, 375), (1280, 800))
