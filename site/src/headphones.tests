@@ -171,6 +171,53 @@ test "a delay that grows in a verse is warned of, until the next count takes it 
   )
 }
 
+// Takes a seat at Crotal, and waits until the first sung beat is heard.
+fn singing_with(delay: Size) -> BrowserTab {
+  tab = take_seat("Crotal", delay)
+  wait(100ms)
+  tab.set_frame_rate(2)
+  wait(3s)
+  tab.set_frame_rate(20)
+  wait_to_hear(4, 0ms)
+  tab
+}
+
+// Gives the page half a second to notice this delay.
+fn warns_of(tab: BrowserTab, delay: Size) -> Bool {
+  Headphones.set_delay(delay)
+  wait(500ms)
+  tab.is_visible(late)
+}
+
+test "in the singing, the warning starts just over 50 ms above what's allowed for, or above 400" {
+  (at_count, most) = each((0, 250), (200, 250), (300, 350), (380, 400), (400, 400))
+  tab = singing_with(at_count)
+  expect not warns_of(tab, most) and warns_of(tab, most + 1)
+  expect not warns_of(tab, 0) and warns_of(tab, most + 1)
+  tab.click("Pause")
+  expect warns_of(tab, most + 1) == (most == 400)
+  tab.click("Carry on")
+  expect warns_of(tab, most + 1) == (most == 400)
+}
+
+type DeviceDelay = Int where 0 <= it <= 600
+
+test "however the delay changes, a tap on the heard beat is never too late with no warning" (
+  at_count: DeviceDelay,
+  later: DeviceDelay,
+) {
+  set_time_limit(120s)
+  tab = singing_with(at_count)
+  Headphones.set_delay(later)
+
+  // This is a fair tap, though not a perfect one.
+  wait_to_hear(5, 50ms)
+  was_warned = tab.is_visible(late)
+  tab.press("space")
+  expect was_warned or tab.is_visible("Tapped")
+  if later <= min(at_count, 400) { expect not was_warned }
+}
+
 test "the warning is in view, covers nothing, and moves neither the table nor the pad" {
   set_time_limit(120s)
   (width, height) = each((375, 553), (320, 568), (667, 375), (1280, 800))
