@@ -57,6 +57,7 @@ The song is sent early, to allow for a delay of up to 400 ms that the device rep
 - **Your own thump still lags by the whole delay,** since it can't be sent before you give it.
 - Above 200 ms, a beat lasts at least the delay plus 450 ms, to leave room for a lean. Above 400 ms, the game plays as it does for 400, and a sentence above the pad says that the sound is late.
 - The delay is read at the start of each beat of a count, whose first knock may be late. If it grows during a verse, the sound may be late until the next count.
+- During the singing, that sentence also shows while the delay is more than 50 ms over what the song allows for, which is the delay taken up at the latest count, or 200 ms if that's more. It comes and goes within half a second. In a count or a pause, it shows only above 400 ms.
 - Near 400 ms, your own thump lags on to the first pat, and blurs its pitch.
 - With a long delay, a beat's sounds have only 20 or 30 ms in hand. A frame that's later than that makes them late by the difference, and the voices, which start ahead of the beat, can be some 40 ms late.
 

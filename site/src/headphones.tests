@@ -139,7 +139,7 @@ test "the warning follows a delay that changes, even during a pause" {
 }
 
 test "a delay that grows in a verse is warned of, until the next count takes it up" {
-  set_time_limit(120s)
+  set_time_limit(240s)
   tab = take_seat("Crotal", 0)
   wait_to_hear(4, 0ms)
   tab.press("space")

@@ -25,6 +25,9 @@ const usual_delay_ms = 200
 // With a longer delay, the page has this long to notice that a beat has begun, and send its sounds.
 const sending_ms = 30
 
+// In the singing, a delay may be this much over what's allowed for before the player is warned.
+const unwarned_ms = 50
+
 // How long a device takes to play a sound, as far as that's allowed for.
 pub type Delay = Int where 0 <= it <= longest_delay_ms
 
@@ -124,6 +127,21 @@ pub fn Session.allow_for(edit self, reported_ms: Size) {
   claim identical(self, Session { ..old self, delay_ms: @delay_ms })
 
   if @counts_left > 0 { @delay_ms = min(reported_ms, longest_delay_ms) }
+}
+
+// Whether the player should be warned of the delay that the device reports.
+pub fn Session.is_sound_late(self, reported_ms: Size) -> Bool {
+  // With no warning, a sound that's sent in a sung beat's first 20 ms is at most 50 ms late.
+  claim if @is_singing() and not result { 20 + reported_ms - @landing_ms() <= 50 }
+
+  // A delay of over 400 ms is always warned of. Any other is only if it has outgrown a verse.
+  claim if reported_ms > 400 { result }
+  claim if result and reported_ms <= 400 {
+    @is_singing() and reported_ms > 250 and reported_ms > @delay_ms + 50
+  }
+
+  allowance = max(@delay_ms, usual_delay_ms)
+  reported_ms > longest_delay_ms or (@is_singing() and reported_ms > allowance + unwarned_ms)
 }
 
 pub fn Session.is_over(self) -> Bool { @waulking.verse is none }

@@ -5,7 +5,6 @@ import ../music/speaker { Speaker }
 import ../music/tune
 import ../rules/leader
 import ../rules/neighbors { Neighbor }
-import ../rules/session { longest_delay_ms }
 import ./cue { prompt }
 import ./thump_area { ThumpArea }
 
@@ -71,18 +70,18 @@ view Syllables() {
 }
 
 view LateSound() {
-  var is_late = false
+  var reported_ms: Size = 0
 
   // This goes on during a pause, which is when a player would try another device.
   task watch_delay {
     loop {
-      @is_late = Speaker.delay_ms() > longest_delay_ms
+      @reported_ms = Speaker.delay_ms()
       await sleep(250ms)
     }
   }
 
   <p class="late-sound" role="status">
-    if @is_late {
+    if game.now.is_sound_late(@reported_ms) {
       "Your sound is arriving late. Follow the ring, or try a speaker or wired headphones."
     }
   </p>
