@@ -5,10 +5,23 @@ import ./music/speaker { Speaker }
 
 with test_tabs, Speaker = SilentSpeaker {}
 
-fn hold(tab: BrowserTab, key: Str, held: Duration) {
-  tab.key_down(key)
+// `input` is "mouse", "finger" or a key.
+fn hold(tab: BrowserTab, input: Str, held: Duration) {
+  match input {
+    "mouse" => {
+      tab.hover(css(".scene"))
+      tab.pointer_down()
+    }
+    "finger" => tab.finger_down("Thump", 30.0, 30.0)
+    else => tab.key_down(input)
+  }
+
   wait(held)
-  tab.key_up(key)
+  match input {
+    "mouse" => tab.pointer_up()
+    "finger" => tab.finger_up()
+    else => tab.key_up(input)
+  }
 }
 
 // Checks what the pad says of a press, and how many have been heard, and waits for the next beat.
@@ -28,4 +41,49 @@ test "Enter goes on tapping and leaning after a click on the table" {
   hold(tab, "enter", 290ms)
   expect_kept(tab, 290ms, "Leaned", 4)
   expect turn(tab) == "rotate(120)"
+}
+
+test "every way of pressing gives the same strokes, wherever the last click was" {
+  set_time_limit(240s)
+  input = each("space", "enter", "mouse", "finger")
+  tab = open_at_first_beat()
+  places = [".pad", ".scene", "h1", ".needed", ".habits"]
+  for place in places {
+    // The click is between beats, and the beat before it is missed.
+    wait(500ms)
+    tab.click(css(place))
+    wait(380ms)
+    for (held, words) in [(200ms, "Tapped"), (290ms, "Leaned")] {
+      earlier = players_pitches().size
+      hold(tab, input, held)
+      expect_kept(tab, held, words, earlier + 1)
+    }
+  }
+
+  expect turn(tab) == "rotate({60 * places.size})"
+}
+
+test "a key that's kept down keeps one beat, and doesn't carry on when the circle waits" {
+  set_time_limit(120s)
+  key = each("space", "enter")
+  tab = open_at_first_beat()
+  if each(false, true) { tab.click(css("h1")) }
+  tab.set_frame_rate(4)
+  tab.key_down(key)
+  for _ in 0..10 {
+    wait(880ms)
+    tab.key_repeat(key)
+  }
+
+  expect players_pitches().size == 1 and turn(tab) == "rotate(30)"
+  expect tab.is_visible("The circle waits for you")
+}
+
+test "Enter works a button that has the focus, with no thump" {
+  key = each("enter", "shift+enter")
+  tab = open_at_first_beat()
+  tab.press_in("Pause", key)
+  expect tab.is_visible("The circle waits for you") and tab.is_focused("Carry on")
+  tab.press(key)
+  expect tab.is_visible("Ready… 1") and players_pitches().is_empty() and turn(tab) == "rotate(0)"
 }
