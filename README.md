@@ -15,8 +15,9 @@ Should a cloth be allowed a second try by ear? The measuring shows its lengths a
 
 ## How to play
 
-- **Tap** Space, the table or the pad within 150 ms of the beat, to pass the cloth. If you miss, it stays where it is, and the neighbors pound the same sections again.
+- **Tap** Space, Enter, the table or the pad within 150 ms of the beat, to pass the cloth. If you miss, it stays where it is, and the neighbors pound the same sections again.
 - **Hold** for 270 ms to lean. A lean passes the cloth, as a tap does, and takes 10 mm from your section where a tap takes 1. A lean that has been shown is never taken back, even if its release was just slow to reach a busy page.
+- **Enter** taps and leans as Space does, wherever you last clicked. But if a button other than the pad has the focus, Enter works that button and doesn't thump, while Space still thumps. The repeats of a key that's kept down do neither.
 - **Listen.** Slack cloth rings and tight cloth thuds. Chalk marks compare each section with the average, unless you play by ear alone, when pats do that for your next section.
 - **By ear alone** has bests of its own. Turning it on always brings a new cloth of the chosen tweed, so a cloth that's played by ear has never had its chalk marks or its shades on show. Turning it off keeps the cloth, and shows its chalk. "Try this cloth again" turns it off.
 - **Pause** with Escape. The circle also waits if you leave the window, or press nothing for about eight beats. "Start over" is off for the first second and a half, so that a stray thump can't lose the cloth.

@@ -43,12 +43,19 @@ view Page() {
   </main>
 }
 
-// During the song, Space thumps even if another button has the focus.
 fn key_down(event: KeyEvent) {
   if event.key == "Escape" { game.pause() }
-  if event.key != " " { return }
+  if not is_for_thumping(event) { return }
   if game.phase == :playing or event.repeat { event.prevent_default() }
   if not event.repeat { game.press(:key(event.key), event.time_stamp) }
+}
+
+// During the song, Space thumps even if another button has the focus, but Enter works that button.
+// Enter's repeats don't, or a key that was kept down would carry on as soon as the song paused.
+fn is_for_thumping(event: KeyEvent) -> Bool {
+  if event.key == " " { return true }
+  if event.key != "Enter" or game.phase is :welcome | :measured { return false }
+  event.repeat or not Window.find("button:not(.pad)", "").any(((_, has_focus)) => has_focus)
 }
 
 fn key_up(event: KeyEvent) {

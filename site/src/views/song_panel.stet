@@ -97,7 +97,6 @@ view Pad() {
       class.leaned={@stroke == :lean}
       aria-label="Thump"
       autofocus
-      on.keydown.enter={if not event.repeat { game.press(:key(event.key), event.time_stamp) }}
     >
       <strong>{prompt(game.now, game.timing)}</strong>
       <small>"Tap to pass, hold to lean"</small>
