@@ -28,7 +28,7 @@ A song takes about a minute and a half. The bolt is then measured, and graded by
 
 "Try this cloth again", beside "Waulk another", stops any sounding of a bolt and goes back to the first screen, which says "The same cloth again". The cloth that was just measured is on the table as it came off the loom, with section 1 in your hands.
 
-- The song starts from the first verse, and Effie daydreams and wakes on the same sung beats. So the same taps, leans and misses give the same bolt, on every try.
+- The song starts from the first verse, and Effie daydreams and wakes on the same sung beats, however differently you play. The same taps, leans and misses give the same bolt, on every try.
 - It's played, measured and graded as any other song is, and can set a best, even after a lesson. Its figures count only its own strokes, but for "Last try", which is the spread of the previous finished song on this cloth, and never of another. A cloth's first song has no such figure.
 - **Another try always has chalk,** and its best is one with chalk. The button turns "By ear alone" off, since the cloth has now been on show, and it stays off until you turn it on.
 - You can try as often as you like. The cloth is forgotten at a reload, and whenever a new one is brought: by any tweed's button, "Take a lesson", "Waulk another", "Start over" or turning on "By ear alone".
@@ -111,7 +111,7 @@ Another try:
 
 - It begins with the same tweed and the same twelve lengths, with section 1 in your hands and no verse, stroke or choice counted.
 - The same taps, leans and misses on the same cloth give the same bolt, verses and choices, whatever their timing, the pauses, the delay or the earlier tries.
-- Effie daydreams and wakes on the same sung beats. That's proved only as far as you repeat your strokes. Nothing proves or tests it once you play differently.
+- Effie sleeps, thumps or wallops alike on each sung beat that two tries both reach, whatever your strokes in either.
 - A new cloth has no "Last try". On another try, it's the spread of the song just before on that cloth, and nothing in a song changes it or swaps the cloth. That the song just before was finished is checked at run time, each time that you try again.
 
 ### Only tested

@@ -5,6 +5,7 @@ import ./helpers {
   players_pitches, shades, thump, turn,
 }
 import ./music/speaker { Speaker }
+import ./rules/neighbors { Neighbor }
 
 with test_tabs, Speaker = SilentSpeaker {}
 
@@ -56,6 +57,39 @@ test "tapping every beat of the same cloth again gives the same sounds and the s
   expect lengths(tab, "woven") == woven and lengths(tab, "waulked") == waulked
   expect tab.texts(css("dd"))[..figures.size] == figures and last_try(tab) == "{spread(tab)} mm"
   expect heard() == sounds + sounds
+}
+
+// How hard Effie has been heard to thump on each sung beat, which is one that Mòrag thumps on.
+fn effies_forces() -> List<Int> {
+  beats = Speaker.play.calls.map(call => call.args.cues.filter_map(cue => {
+    :thump(it) = cue.sound else return none
+    some(it)
+  }))
+
+  beats
+    .filter(thumps => thumps.any(it => it.place == Neighbor.morag.place))
+    .map(thumps => thumps.filter(it => it.place == Neighbor.effie.place).sum(it => Int(it.force)))
+}
+
+test "Effie sleeps, thumps and wallops on the same sung beats, when another try is played differently" {
+  set_time_limit(240s)
+  tab = open_at_first_beat()
+  play_out(tab, () => false)
+  first = effies_forces()
+  tab.click(try_again)
+  start(tab)
+  var beats = 0
+  play_out(tab, () => {
+    beats += 1
+    if beats == 3 { beats += 1 }
+    beats % 5 == 0
+  }, missed_beat: 3)
+
+  second = effies_forces()[first.size..]
+  expect figure(tab, "Beats kept") == "{second.size - 1} of {second.size}"
+  expect figure(tab, "Leans") == "{second.size / 5}"
+  shorter = min(first.size, second.size)
+  expect first[..shorter] == second[..shorter] and Set.of(first[..shorter]) == Set.of([0, 1, 6])
 }
 
 test "each try is compared with the one just before, and the best of them is saved" {

@@ -81,15 +81,16 @@ pub fn players_pitches() -> List<Int> {
 }
 
 // Plays from the first beat to the measuring. `leans` is asked as each thump is heard.
-// `misses` is how many beats to let go by at the start of each verse. Another tweed needs its
-// own `first_beat`.
+// `misses` is how many beats to let go by at the start of each verse, and `missed_beat` is one more,
+// counting sung beats from 1. Another tweed needs its own `first_beat`.
 pub fn play_out(
   tab: BrowserTab,
   leans: fn() -> Bool,
   misses: Int = 0,
+  missed_beat: Int? = none,
   first_beat: Duration = 880ms,
 ) {
-  sing_out(tab, leans, misses: misses, first_beat: first_beat)
+  sing_out(tab, leans, misses: misses, missed_beat: missed_beat, first_beat: first_beat)
   wait(3s)
 }
 
@@ -98,13 +99,19 @@ pub fn sing_out(
   tab: BrowserTab,
   leans: fn() -> Bool,
   misses: Int = 0,
+  missed_beat: Int? = none,
   first_beat: Duration = 880ms,
 ) {
   tab.set_frame_rate(4)
-  var beat = first_beat
+  var beat = first_beat, sung = 0
   while lines_announced(tab) is some(lines) {
-    wait(misses * beat)
-    for _ in misses..4 * lines {
+    for in_verse in 0..4 * lines {
+      sung += 1
+      if in_verse < misses or sung == missed_beat {
+        wait(beat)
+        continue
+      }
+
       tab.key_down("space")
       held = if leans() { 350ms } else { 50ms }
       wait(held)

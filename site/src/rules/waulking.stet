@@ -98,6 +98,14 @@ pub spec fn force_at(place: Int, thumps: [Thump]) -> Int {
   thumps.sum(thump => if thump.place == place { Int(thump.force) } else { 0 })
 }
 
+// On any two tries at a cloth, Effie does the same on each sung beat, however they've been played.
+pub proof fn effie_ignores_the_player(a: Waulking, b: Waulking) {
+  require a.seed == b.seed and a.strokes.size == b.strokes.size
+  require a.verse is not none and b.verse is not none
+  claim force_at(Neighbor.effie.place, a.neighbors_thumps())
+    == force_at(Neighbor.effie.place, b.neighbors_thumps())
+}
+
 // Whether `after` is the cloth of `before` with one beat's work done. The player's section has had
 // just the player's stroke, and each of the others just the thumps that are heard at its place.
 pub spec fn is_struck(after: Cloth, before: Waulking, stroke: Stroke) -> Bool {
