@@ -4,18 +4,14 @@ A rhythm game about waulking, the Hebridean way of shrinking new tweed by thumpi
 
     stet run --watch       # serves the page, and prints its address
     stet test              # runs the tests, a few of which need Chromium
-    stet test --scripts    # also records the built page in Chromium, and measures its sound
+    stet test --scripts    # also plays the built page in Chromium, and measures its sound and contrast
     stet prove             # proves the claims
 
 It's written in Stet, whose pages are experimental. It has only been tried in Chromium.
 
-## Open question
-
-Should a cloth be allowed a second try by ear? The measuring shows its lengths and its shades, and a cloth that's played by ear must never have been on show. That rule is kept, so "Try this cloth again" turns "By ear alone" off. A second try by ear that saved no best would keep the bests honest, but needs the rule to be relaxed.
-
 ## How to play
 
-- **Tap** Space, Enter, the table or the pad within 150 ms of the beat, to pass the cloth. If you miss, it stays where it is, and the neighbors pound the same sections again.
+- **Tap** Space, Enter, the table or the pad within 150 ms of the beat, to pass the cloth. If you miss, it stays where it is, and the neighbors pound the same sections again. The pad may go on naming your last stroke until a missed beat ends.
 - **Hold** for 270 ms to lean. A lean passes the cloth, as a tap does, and takes 10 mm from your section where a tap takes 1. A lean that has been shown is never taken back, even if its release was just slow to reach a busy page.
 - **Enter** taps and leans as Space does, wherever you last clicked. But if a button other than the pad has the focus, Enter works that button and doesn't thump, while Space still thumps. The repeats of a key that's kept down do neither.
 - **Listen.** Slack cloth rings and tight cloth thuds. Chalk marks compare each section with the average, unless you play by ear alone, when pats do that for your next section.
@@ -62,6 +58,14 @@ The song is sent early, to allow for a delay of up to 400 ms that the device rep
 - Near 400 ms, your own thump lags on to the first pat, and blurs its pitch.
 - With a long delay, a beat's sounds have only 20 or 30 ms in hand. A frame that's later than that makes them late by the difference, and the voices, which start ahead of the beat, can be some 40 ms late.
 
+## Contrast themes
+
+In every theme, the stars that you've earned are solid, and the rest are outlines. The rest of this applies only with forced colors, dark or light.
+
+- Words have a contrast of at least 4.5 to 1, but for a button that's off. The table, the people and the cloth keep their own colors.
+- The chosen tweed and the sung syllable have the theme's two colors the other way round.
+- A verse's lines are solid once they've been sung, thick while they're being sung, and hollow until then.
+
 ## The rules, and how they're checked
 
 ### Proved
@@ -88,6 +92,7 @@ The sound:
 - A sung beat's sounds include each of the neighbors' thumps once, and a beat of a count has one knock. They're due on the beat that your presses are judged by, or at most 16 ms after it.
 - During a count, the game adjusts to the device's delay, as far as 400 ms. During the singing, it doesn't. The thumps and knocks leave time for that delay, as long as the page asks for them in the beat's first 20 ms.
 - A delay of 200 ms or less changes neither the pace nor the moment that presses are judged by. A longer one never quickens a beat, or lengthens one beyond the delay plus 450 ms.
+- The sentence about late sound is called for by any delay above 400 ms. It's called for by a shorter one in the singing alone, and then if, and only if, the delay is more than 50 ms over what the song allows for. That the page then shows it is only tested.
 - If the browser has sound, the speaker starts each sound once. It asks for each to start when it's due, less an allowance for the device's delay. That doesn't prove that it's heard on time: the moment may already have gone by, and the allowance is only tested. The timing also isn't proved for the speaker's first 120 ms plus the device's delay, while it warms up. This proof relies on Stet's experimental model of a page, and stops short of Web Audio's own calls.
 
 Pats and choices:
@@ -116,12 +121,13 @@ Another try:
 
 ### Only tested
 
-- **How the page uses the rules,** which is mostly in game.stet. That takes in which presses reach the game and when they were made, reading the device's delay, sending each sound and pat, picking the kind of song and going by its rules, and which buttons bring a new cloth. One test replays all the sounds of a song on a plain model of the table, and has to arrive at the bolt that's measured. Others cover the mouse, fingers, pauses and small screens, and that a missed beat is never reported as kept.
+- **How the page uses the rules,** which is mostly in game.stet. That takes in which presses reach the game and when they were made, reading the device's delay, sending each sound and pat, picking the kind of song and going by its rules, and which buttons bring a new cloth. One test replays all the sounds of a song on a plain model of the table, and has to arrive at the bolt that's measured. Others cover pauses and small screens, that Space, Enter, the mouse and a finger give the same strokes wherever the last click was, and that the pad stops naming your last stroke once a missed beat ends.
 - **What reaches the device.** site/test/sound.mjs plays the built page into a recording, on a clock of its own. It checks that the beat that's heard is the one that's judged, that a press is timed by when it was made, that a pause brings silence, and the allowance for a device's delay, a thump's pitch, the panning, and that nothing clips.
-- **Slow headphones.** site/test/delay.mjs plays each tweed by ear in the same way, with delays up to 400 ms that arrive at different times. It checks that the count's knocks are heard within 25 ms of the ring closing, and that taps and leans are judged by them. Page tests cover a change mid-verse, and the sentence about late sound.
+- **Slow headphones.** site/test/delay.mjs plays each tweed by ear in the same way, with delays up to 400 ms that arrive at different times. It checks that the count's knocks are heard within 25 ms of the ring closing, and that taps and leans are judged by them. Page tests cover a change mid-verse, and when the sentence about late sound comes and goes. One draws the delays, and checks that a tap on the heard beat is kept unless the sentence is showing.
 - **How the pats sound.** site/test/pats.mjs records whole songs, on Crotal with no delay and on Minch with 400 ms. It checks the first verse's timing, that every pat's pitch can be measured over the rest, to 1 mm on Crotal and 3 mm on Minch, and that nothing clips. It also checks their loudness on Crotal, and that a pause silences them.
 - **Lessons.** Page tests cover what a remark says, when it comes and goes, and that no best is saved. The plain model of the table, which ignores pats and remarks, has to arrive at a lesson's bolt too.
 - **That a cloth that's played by ear has never been on show.** A test draws the steps that lead to a song, including lessons, and knows the cloth by its sound. Another tries a cloth again after a song by ear and after a lesson, and checks that it has chalk and sets no best by ear.
+- **Contrast themes.** site/test/contrast.mjs takes pictures of each screen at 1280 by 800, in Chromium's emulation of both themes. It measures the contrast of every word that isn't covered, and checks that the chosen tweed, the verse's lines and the sung syllable stand out. site/test/stars.mjs counts one star and five in pictures with no color, and a page test reads the stars at every grade.
 - **The two buttons of the measuring.** Chromium checks that they're in view at 1280 by 800 after songs of six and eight verses, and can be scrolled to on a phone. Page tests check that each stops a bolt's sounding.
 - The tune and the singing, the mix, the weaving, the grades and the saved bests.
 - That the figures and drawings agree with the song, including the spread, "Last try", each section's mistakes and the sentence about them.
@@ -131,10 +137,10 @@ Only the rule about "Last try" rests on a check at run time. Stet also checks an
 
 ### Not checked
 
-Nobody has judged the sound by ear, or played on a real phone or real wireless headphones, which may not report their true delay. No test shows whether a slow device keeps up. In a trial with Chromium slowed eight times, it kept every beat, though a few sounded up to 130 ms late. Slowed twenty times, its sound fell half a beat behind.
+Nobody has judged the sound by ear, or played on a real phone or real wireless headphones, which may not report their true delay. Nobody has tried a real contrast theme, whose colors differ from the emulation's. No test shows whether a slow device keeps up. In a trial with Chromium slowed eight times, it kept every beat, though a few sounded up to 130 ms late. Slowed twenty times, its sound fell half a beat behind.
 
 ## The code
 
-In site/src, rules/ has the game, with no vars or views, and music/ has the tune and the synthesizer. game.stet has the state and the clock, and views/ draws it. The recorder in site/test is JavaScript, because it has to stand in for part of the browser.
+In site/src, rules/ has the game, with no vars or views, and music/ has the tune and the synthesizer. game.stet has the state and the clock, and views/ draws it. The scripts in site/test are JavaScript, because they have to stand in for part of the browser, or turn on a contrast theme.
 
 The page uses Stet's look and icons. It leaves out extra/data_table, because the measurements are a drawing of the bolt and not a table; widgets/dialog, because a pause should leave the cloth in view; widgets/toasts, because the warning of late sound mustn't cover the table or the pad, and a remark belongs on the table; and widgets/shortcuts, which doesn't hear a key being let go.
