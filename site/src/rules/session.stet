@@ -134,10 +134,10 @@ pub fn Session.is_sound_late(self, reported_ms: Size) -> Bool {
   // With no warning, a sound that's sent in a sung beat's first 20 ms is at most 50 ms late.
   claim if @is_singing() and not result { 20 + reported_ms - @landing_ms() <= 50 }
 
-  // A delay of over 400 ms is always warned of. Any other is only if it has outgrown a verse.
+  // A delay of over 400 ms is always warned of. Any other is just when it has outgrown a verse.
   claim if reported_ms > 400 { result }
-  claim if result and reported_ms <= 400 {
-    @is_singing() and reported_ms > 250 and reported_ms > @delay_ms + 50
+  claim if reported_ms <= 400 {
+    result == (@is_singing() and reported_ms > 250 and reported_ms > @delay_ms + 50)
   }
 
   allowance = max(@delay_ms, usual_delay_ms)
