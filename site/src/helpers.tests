@@ -81,8 +81,8 @@ pub fn players_pitches() -> List<Int> {
 }
 
 // Plays from the first beat to the measuring. `leans` is asked as each thump is heard.
-// `misses` is how many beats to let go by at the start of each verse, and `missed_beat` is one more,
-// counting sung beats from 1. Another tweed needs its own `first_beat`.
+// `misses` is how many beats to let go by at the start of each verse, and `missed_beat` is one
+// more, counting sung beats from 1. Another tweed needs its own `first_beat`.
 pub fn play_out(
   tab: BrowserTab,
   leans: fn() -> Bool,
