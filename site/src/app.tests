@@ -262,3 +262,21 @@ test "carrying on after the circle has waited gives the player another eight bea
   wait(880ms)
   expect tab.is_visible("The circle waits for you")
 }
+
+test "late presses pass nothing, but the circle waits only once they've stopped" {
+  set_time_limit(120s)
+  tab = open_at_first_beat()
+  for _ in 1..=12 {
+    wait(300ms)
+    tab.press("space")
+    expect tab.texts(css(".pad strong")) == ["Too late"]
+    wait(580ms)
+    expect tab.attribute(css(".cloth"), "transform") == "rotate(0)"
+  }
+
+  // That was the thirteenth beat landing, and this is the nineteenth.
+  wait(6 * 880ms)
+  expect tab.texts(css(".pad strong")) == ["Thump on the beat"]
+  wait(880ms)
+  expect tab.is_visible("The circle waits for you") and turn(tab) == "rotate(0)"
+}

@@ -1,5 +1,5 @@
 import test_tabs { css, open_tab, wait }
-import ./helpers { SilentSpeaker, open_at_first_beat, play_out, sing_out }
+import ./helpers { SilentSpeaker, open_at_first_beat, play_out, sing_out, wait_for_count }
 import ./music/speaker { Speaker }
 
 with test_tabs, Speaker = SilentSpeaker {}
@@ -44,4 +44,43 @@ test "turning \"By ear alone\" on and off shows each best in turn, unchanged" {
     tab.click("By ear alone, with no chalk marks")
     expect tab.texts(css(".best")) == [best]
   }
+}
+
+test "Escape at the song's end brings the measuring at once, and saves a best unless it's a lesson" {
+  set_time_limit(120s)
+  is_lesson = each(false, true)
+  tab = open_tab("/")
+  tab.set_frame_rate(20)
+  if is_lesson { tab.click("By ear alone, with no chalk marks") }
+  tab.click(if is_lesson { "Take a lesson" } else { "Take your seat" })
+  wait_for_count()
+  sing_out(tab, () => true)
+  expect tab.texts(css("h2, .needed, .pad strong"))
+    == ["That'll do.", "Mòrag is unpicking the seam.", "Hands off"]
+
+  tab.press("escape")
+  [spread] = tab.texts(css(".spread strong")) else panic("the bolt has been measured")
+  measuring = tab.screen()
+  tab.press("escape")
+  expect tab.screen() == measuring
+
+  tab.click("Waulk another")
+  expect tab.texts(css(".best")) == if is_lesson { [] } else { ["best {spread}"] }
+  expect (tab.stored(:local, "bests") is none) == is_lesson
+  expect tab.is_checked("By ear alone, with no chalk marks") == is_lesson
+}
+
+test "saved bests that were cut short show as none, and the next song's best is saved" {
+  set_time_limit(120s)
+  tab = open_tab("/")
+  tab.store(:local, "bests", `{"spreads": {"crot`)
+  tab.reload()
+  expect tab.is_visible("Take your seat") and tab.texts(css(".best")) == []
+  tab.set_frame_rate(20)
+  tab.click("Take your seat")
+  wait_for_count()
+  play_out(tab, () => true)
+  spread = tab.texts(css(".spread strong")).join("")
+  tab.reload()
+  expect tab.texts(css("[aria-pressed=true] :is(span, .best)")) == ["Crotal", "best {spread}"]
 }

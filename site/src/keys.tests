@@ -1,6 +1,8 @@
 // Thumping with Space and Enter, wherever the focus is.
-import test_tabs { BrowserTab, css, wait }
-import ./helpers { SilentSpeaker, open_at_first_beat, players_pitches, turn }
+import test_tabs { BrowserTab, css, open_tab, wait }
+import ./helpers {
+  SilentSpeaker, open_at_first_beat, players_pitches, shades, thump, turn, wait_for_count,
+}
 import ./music/speaker { Speaker }
 
 with test_tabs, Speaker = SilentSpeaker {}
@@ -86,4 +88,44 @@ test "Enter works a button that has the focus, with no thump" {
   expect tab.is_visible("The circle waits for you") and tab.is_focused("Carry on")
   tab.press(key)
   expect tab.is_visible("Ready… 1") and players_pitches().is_empty() and turn(tab) == "rotate(0)"
+}
+
+test "only the key that kept a beat decides whether it's a tap or a lean" {
+  tab = open_at_first_beat()
+  tab.key_down("space")
+  wait(60ms)
+  hold(tab, "enter", 40ms)
+  wait(300ms)
+  tab.key_up("space")
+  expect_kept(tab, 400ms, "Leaned", 2)
+
+  tab.key_down("enter")
+  wait(60ms)
+  tab.key_down("space")
+  wait(40ms)
+  tab.key_up("enter")
+  wait(300ms)
+  tab.key_up("space")
+  expect_kept(tab, 400ms, "Tapped", 4)
+  expect turn(tab) == "rotate(60)"
+}
+
+test "Escape changes nothing on the first screen" {
+  tab = open_tab("/")
+  offered = (tab.screen(), shades(tab))
+  tab.press("escape")
+  expect tab.is_visible("Take your seat") and (tab.screen(), shades(tab)) == offered
+}
+
+test "a second Escape leaves the song paused, and Space then carries on with no thump" {
+  tab = open_at_first_beat()
+  thump(tab, 80ms)
+  for _ in 0..2 {
+    tab.press("escape")
+    expect tab.is_visible("The circle waits for you") and tab.is_focused("Carry on")
+  }
+
+  tab.press("space")
+  expect tab.texts(css(".pad strong")) == ["Ready… 1"] and players_pitches().size == 1
+  always(() => tab.attribute(css(".cloth"), "transform") == "rotate(30)", () => wait_for_count())
 }

@@ -85,6 +85,27 @@ test "the bolt can be heard from end to end, until another is begun" {
   expect tab.is_visible("Take your seat")
 }
 
+// The numbers of the sections that are lit, on the bolt off the loom and on the waulked one.
+fn lit(tab: BrowserTab) -> (List<Text>, List<Text>) {
+  (tab.texts(css(".woven .struck .number")), tab.texts(css(".waulked .struck .number")))
+}
+
+test "only the section that's being sounded is lit" {
+  set_time_limit(120s)
+  tab = open_at_first_beat()
+  play_out(tab, () => true)
+  tab.click("Hear it now")
+  wait(100ms)
+  expect lit(tab) == ([], ["1"])
+  wait(520ms)
+  expect lit(tab) == ([], ["3"])
+  tab.click("Hear it before")
+  wait(100ms)
+  expect lit(tab) == (["1"], [])
+  wait(3200ms)
+  expect lit(tab) == ([], [])
+}
+
 test "what the chalk and the leader said at the start agrees with the tape" {
   set_time_limit(120s)
   tab = open_tab("/")

@@ -58,6 +58,16 @@ test "turning on \"By ear alone\" brings a new cloth of the same tweed, which tu
   }
 }
 
+test "a reload goes back to Crotal, with chalk" {
+  tab = open_tab("/")
+  tab.click(css(".tweed", showing: "Minch"))
+  tab.click(by_ear)
+  expect tab.is_checked(by_ear) and tab.count(css(".mark")) == 0
+  tab.reload()
+  expect tab.texts(css("[aria-pressed=true] span")) == ["Crotal"]
+  expect not tab.is_checked(by_ear) and tab.count(css(".mark")) == 12
+}
+
 type Step = switch | choose(Tweed) | start_over | lesson | reload
 type Steps = List<Step> where it.size <= 6
 
