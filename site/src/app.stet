@@ -26,7 +26,7 @@ view Page() {
         <Bolts now={game.now}/>
       } else {
         <ThumpArea>
-          <Scene now={game.now} is_by_ear={not game.mode.shows_chalk(game.now)}>
+          <Scene now={game.now} shows_chalk={game.mode.shows_chalk(game.now)}>
             if game.phase == :playing {
               <Callout now={game.now} timing={game.timing}/>
               if game.remark is some(outcome) { <Remark outcome={outcome}/> }

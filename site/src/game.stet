@@ -19,10 +19,10 @@ const patience = 8
 pub var phase = Phase.welcome
 pub var now = Session(:crotal, new_seed())
 
-// Whether "By ear alone" is on. A lesson leaves it as it is, and takes no notice of it.
-pub var is_by_ear = false
-var is_lesson = false
-pub live mode: Mode = if @is_lesson { :lesson } else if @is_by_ear { :by_ear } else { :chalk }
+pub var mode = Mode.chalk
+
+// The kind of song that "By ear alone" is set to. A lesson takes no notice of it, and leaves it be.
+pub var chosen_mode = Mode.chalk
 
 // How the latest press was timed, until a count or a beat without one has gone by.
 pub var timing: Timing? = none
@@ -41,7 +41,8 @@ var idle_beats = 0
 
 // Only a finished song is measured, and only an unworked cloth is offered.
 tested claim @phase != :measured or @now.is_over()
-tested claim @phase != :welcome or (@now.waulking.strokes.is_empty() and not @is_lesson)
+tested claim @phase != :welcome or (@now.waulking.strokes.is_empty() and @mode == @chosen_mode)
+tested claim @chosen_mode != :lesson
 
 // A cloth that has been measured is only ever played with chalk.
 tested claim @now.last_try is none or @mode == :chalk
@@ -53,7 +54,7 @@ tested claim if @phase == :playing and @timing == :on_beat {
 
 // Only a lesson has remarks, and never while a press could still become a lean.
 tested claim if @phase == :playing and @remark is not none {
-  @is_lesson and not (@now.hands is :pressing(_, _) and @now.stroke() == :tap)
+  @mode == :lesson and not (@now.hands is :pressing(_, _) and @now.stroke() == :tap)
 }
 
 fn new_seed() -> u32 { u32(Random.below(1 << 32)) }
@@ -73,7 +74,7 @@ pub fn play() {
 
 pub fn take_lesson() {
   choose(@now.tweed)
-  @is_lesson = true
+  @mode = :lesson
   play()
 }
 
@@ -85,33 +86,31 @@ pub fn pause() {
 }
 
 fn finish() {
-  if @mode.saves_best {
-    bests.record(@now.tweed, @is_by_ear, measure.spread(@now.cloth()))
-  }
-
+  if @mode.saves_best { bests.record(@now.tweed, @mode, measure.spread(@now.cloth())) }
   @phase = :measured
 }
 
-pub fn choose(tweed: Tweed) { @now = Session(tweed, new_seed()) }
+// Shows the first screen, with this cloth on the table.
+fn offer(take session: Session) {
+  @now = session
+  @mode = @chosen_mode
+  @phase = :welcome
+}
+
+pub fn choose(tweed: Tweed) { offer(Session(tweed, new_seed())) }
 
 // The cloth that's on the table has had its chalk on show, so it can't be played by ear.
 pub fn set_by_ear(is_on: Bool) {
-  @is_by_ear = is_on
-  if is_on { choose(@now.tweed) }
+  @chosen_mode = if is_on { :by_ear } else { :chalk }
+  if is_on { choose(@now.tweed) } else { offer(@now) }
 }
 
-pub fn start_over() {
-  choose(@now.tweed)
-  @is_lesson = false
-  @phase = :welcome
-}
+pub fn start_over() { choose(@now.tweed) }
 
 // The measuring has shown this cloth's lengths and shades, so it can't be played by ear.
 pub fn try_again() {
-  @now = @now.again()
-  @is_by_ear = false
-  @is_lesson = false
-  @phase = :welcome
+  @chosen_mode = :chalk
+  offer(@now.again())
 }
 
 pub fn press(input: Input, time: F64) {

@@ -9,12 +9,12 @@ import ./people { People }
 
 const table_radius = 326.0
 
-pub view Scene(now: Session, is_by_ear: Bool, children: view()) {
+pub view Scene(now: Session, shows_chalk: Bool, children: view()) {
   live shown = now.cloth()
   live average = measure.average(@shown)
 
-  // By ear, every section is drawn alike, so that its width and shade give nothing away.
-  live lengths = @shown.lengths.map(length => if is_by_ear { @average } else { F64(length) })
+  // With no chalk, every section is drawn alike, so that its width and shade give nothing away.
+  live lengths = @shown.lengths.map(length => if shows_chalk { F64(length) } else { @average })
 
   <svg
     class="scene"
@@ -23,7 +23,7 @@ pub view Scene(now: Session, is_by_ear: Bool, children: view()) {
     aria-label="A loop of tweed on a round table"
   >
     <Table/>
-    if is_by_ear { <Lamp/> } else { <Gauge shown={@shown}/> }
+    if shows_chalk { <Gauge shown={@shown}/> } else { <Lamp/> }
     <ClothLoop lengths={@lengths} tweed={now.tweed} passes={motion.travel(now)}/>
     <People now={now}/>
     if not now.is_over() { <Rings now={now}/> }

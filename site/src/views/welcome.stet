@@ -41,7 +41,7 @@ pub view Welcome() {
       <input
         type="checkbox"
         role="switch"
-        checked={game.is_by_ear}
+        checked={game.chosen_mode == :by_ear}
         on.change={game.set_by_ear(checked)}
       />
       "By ear alone, with no chalk marks"
@@ -69,7 +69,7 @@ view TweedButton(choice: Tweed) {
     <svg aria-hidden="true"><Swatch outline="M0 0H240V36H0Z" tweed={choice} length={660.0}/></svg>
     <span>{choice.called}</span>
     <small>{choice.pace}</small>
-    if bests.spread_of(choice, game.is_by_ear) is some(best) {
+    if bests.spread_of(choice, game.chosen_mode) is some(best) {
       <small class="best">"best {best} mm"</small>
     }
   </button>
