@@ -28,8 +28,8 @@ view Page() {
         <ThumpArea>
           <Scene now={game.now} shows_chalk={game.mode.shows_chalk(game.now)}>
             if game.phase == :playing {
-              <Callout now={game.now} timing={game.timing}/>
-              if game.remark is some(outcome) { <Remark outcome={outcome}/> }
+              <Callout now={game.now} timing={game.feedback.timing}/>
+              if game.feedback.remark is some(outcome) { <Remark outcome={outcome}/> }
             }
           </Scene>
         </ThumpArea>

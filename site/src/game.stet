@@ -2,19 +2,17 @@
 import ./bests
 import ./music/score { Cue }
 import ./music/speaker { Speaker }
-import ./rules/choice { Outcome }
+import ./rules/feedback { Feedback }
+import ./rules/frame_clock { FrameClock }
 import ./rules/measure
 import ./rules/mode { Mode }
-import ./rules/session { Session, Timing }
+import ./rules/session { Session }
 import ./rules/tweed { Tweed }
 
 pub type Phase = welcome | playing | paused | measured
 
 // Something that the player can press with.
 pub type Input = key(Text) | pointer(Int)
-
-// The circle stops to wait for a player who has pressed nothing for this many beats.
-const patience = 8
 
 pub var phase = Phase.welcome
 pub var now = Session(:crotal, new_seed())
@@ -24,20 +22,11 @@ pub var mode = Mode.chalk
 // The kind of song that "By ear alone" is set to. A lesson takes no notice of it, and leaves it be.
 pub var chosen_mode = Mode.chalk
 
-// How the latest press was timed, until a count or a beat without one has gone by.
-pub var timing: Timing? = none
-
-// What a lesson says of the latest choice, until the player presses again or lets a beat go by.
-pub var remark: Outcome? = none
+pub var feedback = Feedback()
+var clock = FrameClock()
 
 // What the player last kept a beat with. Letting go of anything else doesn't end a lean.
 var holder: Input? = none
-
-// The frame time that the session has been brought up to.
-var clock: F64? = none
-
-// How many beats have been sung since the player last pressed anything.
-var idle_beats = 0
 
 // Only a finished song is measured, and only an unworked cloth is offered.
 tested claim @phase != :measured or @now.is_over()
@@ -48,22 +37,20 @@ tested claim @chosen_mode != :lesson
 tested claim @now.last_try is none or @mode == :chalk
 
 // The player is never told that they're keeping time when the latest beat was missed.
-tested claim if @phase == :playing and @timing == :on_beat {
+tested claim if @phase == :playing and @feedback.timing == :on_beat {
   @now.hands != :raised or @now.waulking.strokes.last() is some(:tap | :lean)
 }
 
 // Only a lesson has remarks, and never while a press could still become a lean.
-tested claim if @phase == :playing and @remark is not none {
+tested claim if @phase == :playing and @feedback.remark is not none {
   @mode == :lesson and not (@now.hands is :pressing(_, _) and @now.stroke() == :tap)
 }
 
 fn new_seed() -> u32 { u32(Random.below(1 << 32)) }
 
 pub fn play() {
-  @clock = none
-  @timing = none
-  @remark = none
-  @idle_beats = 0
+  @clock = FrameClock()
+  @feedback = Feedback()
   @phase = :playing
   Speaker.hush()
   begin_beat()
@@ -86,7 +73,10 @@ pub fn pause() {
 }
 
 fn finish() {
-  if @mode.saves_best { bests.record(@now.tweed, @mode, measure.spread(@now.cloth())) }
+  if @mode.saves_best {
+    bests.record(@now.tweed, @mode, measure.spread(@now.cloth()))
+  }
+
   @phase = :measured
 }
 
@@ -116,44 +106,46 @@ pub fn try_again() {
 pub fn press(input: Input, time: F64) {
   catch_up(time)
   if @phase != :playing { return }
-  @idle_beats = 0
-  @remark = none
   Speaker.play([Cue { sound: :thump(score.players_thump(@now)) }])
-  judged = @now.press(lag: lag_of(time)) else return
-  @timing = judged
-  if judged == :on_beat { @holder = input }
+  timing = @now.press(lag: @clock.lag_of(time))
+  @feedback.note_press(timing)
+  if timing == :on_beat { @holder = input }
 }
 
 pub fn release(input: Input, time: F64) {
   if @holder != input { return }
   catch_up(time)
-  before = copy @now
-  @now.release(lag: lag_of(time))
-  squeeze_if_leaned(before)
-  remark_if_chosen(before)
+  settle_stroke(session => session.release(lag: @clock.lag_of(time)))
 }
-
-// How far the frames have run ahead of an event. A touch is usually a frame or two behind them.
-fn lag_of(time: F64) -> Size { ((@clock else time) - time).to_int_clamped(0, 1000) }
 
 // Presses call this as well as frames, so that a slow screen doesn't make a player late.
 fn catch_up(time: F64) {
   if @phase != :playing or @now.is_over() { return }
-  since = @clock else time
-  ms = (time - since).to_int_clamped(0, 1000)
-  @clock = max(since + F64(ms), time - 1.0)
-  advance(ms)
+  ms = @clock.move_to(time)
+  was_sung = @now.is_singing()
+  is_new_beat = settle_stroke(session => session.advance(ms))
+  if not is_new_beat { return }
+  @feedback.note_end_of_beat(was_sung, was_kept: @now.is_passing)
+  begin_beat()
+  if @feedback.has_player_stopped() { pause() }
 }
 
-fn advance(ms: Size) {
+// Takes a step that may settle whether a press is a tap or a lean. If it does, a lean squeezes out
+// water, and a lesson makes its remark.
+fn settle_stroke<T>(step: fn(edit Session) -> T) -> T {
   before = copy @now
-  is_new_beat = @now.advance(ms)
-  squeeze_if_leaned(before)
-  remark_if_chosen(before)
-  if not is_new_beat { return }
-  if not @now.is_passing { @remark = none }
-  begin_beat()
-  if before.is_singing() { notice_idleness() } else { @timing = none }
+  answer = step(edit @now)
+
+  // The tone is worked out from `before`, since the section may have been passed on by now.
+  if @now.leans() > before.leans() {
+    Speaker.play([Cue { sound: :squeeze(score.players_squeeze(before)) }])
+  }
+
+  if @mode.has_remarks and @now.choices().get(before.choices().size) is some(latest) {
+    @feedback.note_choice(latest.outcome)
+  }
+
+  answer
 }
 
 // A device may report its delay only once sound has begun, or change it, so it's asked each time.
@@ -161,25 +153,6 @@ fn begin_beat() {
   @now.allow_for(Speaker.delay_ms())
   pats = if @mode.has_pats { score.pat_cues(@now) } else { [] }
   Speaker.play(score.beat_cues(@now) + pats)
-}
-
-// The tone is worked out from `before`, since the section may have been passed on by now.
-fn squeeze_if_leaned(before: Session) {
-  if @now.leans() > before.leans() {
-    Speaker.play([Cue { sound: :squeeze(score.players_squeeze(before)) }])
-  }
-}
-
-fn remark_if_chosen(before: Session) {
-  if @mode.has_remarks and @now.choices().size > before.choices().size {
-    @remark = @now.choices().last()?.outcome
-  }
-}
-
-fn notice_idleness() {
-  if @idle_beats > 0 { @timing = none }
-  @idle_beats += 1
-  if @idle_beats >= patience { pause() }
 }
 
 task keep_time {

@@ -98,7 +98,7 @@ view Pad() {
       aria-label="Thump"
       autofocus
     >
-      <strong>{prompt(game.now, game.timing)}</strong>
+      <strong>{prompt(game.now, game.feedback.timing)}</strong>
       <small>"Tap to pass, hold to lean"</small>
     </button>
   </ThumpArea>
