@@ -1,6 +1,8 @@
 // Thumping the Tweed, a game of keeping time with a waulking song.
+import ./controls
 import ./game
 import ./music/speaker { BrowserSpeaker, Speaker }
+import ./song
 import ./views/bolts { Bolts }
 import ./views/cue { Callout, Remark }
 import ./views/scene { Scene }
@@ -23,13 +25,13 @@ view Page() {
     <header><h1>"Thumping the Tweed"</h1></header>
     <div class="stage">
       if game.phase == :measured {
-        <Bolts now={game.now}/>
+        <Bolts now={song.now}/>
       } else {
         <ThumpArea>
-          <Scene now={game.now} shows_chalk={game.mode.shows_chalk(game.now)}>
+          <Scene now={song.now} shows_chalk={song.mode.shows_chalk(song.now)}>
             if game.phase == :playing {
-              <Callout now={game.now} timing={game.feedback.timing}/>
-              if game.feedback.remark is some(outcome) { <Remark outcome={outcome}/> }
+              <Callout now={song.now} timing={song.feedback.timing}/>
+              if song.feedback.remark is some(outcome) { <Remark outcome={outcome}/> }
             }
           </Scene>
         </ThumpArea>
@@ -38,7 +40,7 @@ view Page() {
     match game.phase {
       :welcome => <Welcome/>
       :playing | :paused => <SongPanel/>
-      :measured => <Verdict now={game.now}/>
+      :measured => <Verdict now={song.now}/>
     }
   </main>
 }
@@ -47,7 +49,7 @@ fn key_down(event: KeyEvent) {
   if event.key == "Escape" { game.pause() }
   if not is_for_thumping(event) { return }
   if game.phase == :playing or event.repeat { event.prevent_default() }
-  if not event.repeat { game.press(:key(event.key), event.time_stamp) }
+  if not event.repeat { controls.press(:key(event.key), event.time_stamp) }
 }
 
 // During the song, Space thumps even if another button has the focus, but Enter works that button.
@@ -60,5 +62,5 @@ fn is_for_thumping(event: KeyEvent) -> Bool {
 
 fn key_up(event: KeyEvent) {
   if event.key == " " and game.phase == :playing { event.prevent_default() }
-  game.release(:key(event.key), event.time_stamp)
+  controls.release(:key(event.key), event.time_stamp)
 }

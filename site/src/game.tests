@@ -5,6 +5,7 @@ import ./helpers {
   thump, wait_for_count,
 }
 import ./music/score { Sound }
+import ./music/speaker { Speaker }
 
 with test_tabs, Speaker = SilentSpeaker {}
 

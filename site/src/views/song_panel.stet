@@ -5,6 +5,7 @@ import ../music/speaker { Speaker }
 import ../music/tune
 import ../rules/leader
 import ../rules/neighbors { Neighbor }
+import ../song
 import ./cue { prompt }
 import ./thump_area { ThumpArea }
 
@@ -20,7 +21,7 @@ pub view SongPanel() {
 }
 
 view Progress() {
-  live waulking = game.now.waulking
+  live waulking = song.now.waulking
   live needed_cm = leader.shrinking_needed(@waulking.cloth).ceil_div(10)
 
   <div class="progress">
@@ -49,17 +50,17 @@ view Progress() {
 // The line that's being sung, for anyone who wants to join in.
 view Syllables() {
   // A beat begins a little before it's heard, so the light waits for it.
-  live light_delay_ms = game.now.landing_ms() - 60
+  live light_delay_ms = song.now.landing_ms() - 60
 
   <div class="syllables">
-    if game.now.waulking.verse is some(verse) {
+    if song.now.waulking.verse is some(verse) {
       line = tune.line_of(verse)
       <small>
         if line.is_refrain { "Everyone" } else { "Mòrag" }
       </small>
       for note in line.notes key note.start {
         <span
-          class.current={game.now.is_singing() and note.is_in_beat(verse)}
+          class.current={song.now.is_singing() and note.is_in_beat(verse)}
           style.transition-delay="{@light_delay_ms}ms"
         >
           "{note.vocable.spelling} "
@@ -81,14 +82,14 @@ view LateSound() {
   }
 
   <p class="late-sound" role="status">
-    if game.now.is_sound_late(@reported_ms) {
+    if song.now.is_sound_late(@reported_ms) {
       "Your sound is arriving late. Follow the ring, or try a speaker or wired headphones."
     }
   </p>
 }
 
 view Pad() {
-  live stroke = game.now.stroke()
+  live stroke = song.now.stroke()
 
   <ThumpArea>
     <button
@@ -98,7 +99,7 @@ view Pad() {
       aria-label="Thump"
       autofocus
     >
-      <strong>{prompt(game.now, game.feedback.timing)}</strong>
+      <strong>{prompt(song.now, song.feedback.timing)}</strong>
       <small>"Tap to pass, hold to lean"</small>
     </button>
   </ThumpArea>

@@ -5,6 +5,7 @@ import ../rules/choice { Choice }
 import ../rules/leader
 import ../rules/measure
 import ../rules/session { Session }
+import ../song
 import ../sounding
 
 pub view Verdict(now: Session) {
@@ -23,7 +24,7 @@ pub view Verdict(now: Session) {
       <strong>"{spread} mm"</strong>
       ". {advice(grade)}"
     </p>
-    if not game.mode.saves_best { <p>"This was a lesson, so it saves no best."</p> }
+    if not song.mode.saves_best { <p>"This was a lesson, so it saves no best."</p> }
     <Figures now={now}/>
     <p class="misjudged">{misjudged(now.waulking.choices)}</p>
     <p class="muted">"An even bolt sounds one note from end to end."</p>

@@ -5,6 +5,7 @@ import ../game
 import ../rules/leader
 import ../rules/measure
 import ../rules/tweed { Tweed }
+import ../song
 import ../sounding
 import ./weave { Swatch }
 
@@ -26,7 +27,7 @@ pub view Welcome() {
       </dd>
       <dt>"Listen"</dt>
       <dd class="row">
-        <button class="small" on.click={sounding.strike(measure.longest(game.now.woven))}>
+        <button class="small" on.click={sounding.strike(measure.longest(song.now.woven))}>
           <Icon name={icons.volume_2}/>"Slack rings"
         </button>
         <button class="small" on.click={sounding.strike(leader.wanted_length)}>
@@ -47,7 +48,7 @@ pub view Welcome() {
       "By ear alone, with no chalk marks"
     </label>
     // This lies where "Try this cloth again" was, so that a double click misses the switch.
-    if game.now.last_try is not none {
+    if song.now.last_try is not none {
       <p class="again">
         <strong>"The same cloth again"</strong>
         <small>"You've seen it now, so playing by ear would bring a new one."</small>
@@ -63,7 +64,7 @@ pub view Welcome() {
 view TweedButton(choice: Tweed) {
   <button
     class="plain tweed"
-    aria-pressed={game.now.tweed == choice}
+    aria-pressed={song.now.tweed == choice}
     on.click={game.choose(choice)}
   >
     <svg aria-hidden="true"><Swatch outline="M0 0H240V36H0Z" tweed={choice} length={660.0}/></svg>
