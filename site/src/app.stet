@@ -4,7 +4,7 @@ import ./game
 import ./music/speaker { BrowserSpeaker, Speaker }
 import ./song
 import ./views/bolts { Bolts }
-import ./views/cue { Callout, Remark }
+import ./views/prompts { Callout, Remark }
 import ./views/scene { Scene }
 import ./views/song_panel { SongPanel }
 import ./views/thump_area { ThumpArea }

@@ -156,7 +156,7 @@ test "the player's own sounds are sent with no delay" {
   tab = open_at_first_beat()
   thump(tab, 400ms)
   cues = Speaker.play.calls.flat_map(call => call.args.cues.filter(cue => is_players(cue.sound)))
-  expect cues.map(cue => cue.delay_ms) == [0, 0]
+  expect cues.map(cue => cue.due_in_ms) == [0, 0]
 }
 
 test "the song is silenced however it's paused, and a press is silent until it goes on" {

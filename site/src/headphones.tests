@@ -9,16 +9,16 @@ with test_tabs, Headphones = Device {}, Speaker = SlowSpeaker {}
 
 // `beats` has the moments at which the leader's knocks and thumps are heard.
 type Device { delay: Size = 0, beats: List<Moment> = [] }
-shared port Headphones = Device { set_delay, delay_ms, receive, heard_beats }
+shared port Headphones = Device { set_delay, reported_delay_ms, receive, heard_beats }
 
 fn Device.set_delay(edit self, ms: Size) { @delay = ms }
-fn Device.delay_ms(self) -> Size { @delay }
+fn Device.reported_delay_ms(self) -> Size { @delay }
 fn Device.heard_beats(self) -> List<Moment> { @beats }
 
 // A sound is sent early by the delay, but not before it's asked for.
 fn Device.receive(edit self, cue: Cue, now: Moment) {
   if cue.sound == :knock or (cue.sound is :thump(it) and it.place == Neighbor.morag.place) {
-    @beats.push(now + Duration.from_ms(max(cue.delay_ms, @delay)))
+    @beats.push(now + Duration.from_ms(max(cue.due_in_ms, @delay)))
   }
 }
 
@@ -30,7 +30,7 @@ SlowSpeaker is Speaker {
   }
 
   fn hush(self) {}
-  fn delay_ms(self) -> Size { Headphones.delay_ms() }
+  fn reported_delay_ms(self) -> Size { Headphones.reported_delay_ms() }
 }
 
 fn take_seat(tweed: Str, delay: Size) -> BrowserTab {

@@ -8,7 +8,7 @@ pub data SilentSpeaker {}
 pub SilentSpeaker is Speaker {
   fn play(self, _cues: List<Cue>) {}
   fn hush(self) {}
-  fn delay_ms(self) -> Size { 0 }
+  fn reported_delay_ms(self) -> Size { 0 }
 }
 
 // Waits out the leader's count, until the next beat lands.

@@ -73,7 +73,7 @@ fn settle_stroke<T>(step: fn(edit Session) -> T) -> T {
 
 // A device may report its delay only once sound has begun, or change it, so it's asked each time.
 fn begin_beat() {
-  @now.allow_for(Speaker.delay_ms())
+  @now.allow_for(Speaker.reported_delay_ms())
   pats = if @mode.has_pats { score.pat_cues(@now) } else { [] }
   Speaker.play(score.beat_cues(@now) + pats)
 }

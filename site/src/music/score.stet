@@ -11,8 +11,8 @@ import ./tune { Vocable, pitch_of, ticks_in_beat }
 pub data Voice { singer: Neighbor, vocable: Vocable, pitch: Int, ms: Int }
 pub type Sound = thump(Thump) | squeeze(Thump) | pat(Tone) | voice(Voice) | knock
 
-// A sound that's to be heard `delay_ms` from now.
-pub data Cue { sound: Sound, delay_ms: Int = 0 }
+// A sound that's to be heard `due_in_ms` from now.
+pub data Cue { sound: Sound, due_in_ms: Int = 0 }
 
 spec fn thumps_in(cues: [Cue]) -> [Thump] {
   cues.flat_map(cue => if cue.sound is :thump(thump) { [thump] } else { [] })
@@ -37,27 +37,27 @@ pub fn beat_cues(now: Session) -> List<Cue> {
 
   // The thumps and knocks are heard when presses are judged to be dead on time, or just after.
   claim every cue in result {
-    if cue.sound is not :voice(_) { 0 <= now.elapsed + cue.delay_ms - now.landing_ms() <= 16 }
+    if cue.sound is not :voice(_) { 0 <= now.elapsed + cue.due_in_ms - now.landing_ms() <= 16 }
   }
 
   // If they're asked for in the beat's first 20 ms, the device has time to play them by then.
   claim every cue in result {
-    if cue.sound is not :voice(_) and now.elapsed <= 20 { cue.delay_ms >= now.delay_ms }
+    if cue.sound is not :voice(_) and now.elapsed <= 20 { cue.due_in_ms >= now.allowed_delay_ms }
   }
 
   landing = now.landing_ms() - now.elapsed
   var cues = List<Cue>()
   if now.is_singing() {
     for thump in now.waulking.neighbors_thumps() {
-      cues.push(Cue { sound: :thump(thump), delay_ms: landing + raggedness(thump.place) })
+      cues.push(Cue { sound: :thump(thump), due_in_ms: landing + raggedness(thump.place) })
     }
   } else if not now.is_over() {
-    cues.push(Cue { sound: :knock, delay_ms: landing })
+    cues.push(Cue { sound: :knock, due_in_ms: landing })
   }
 
   // The voices come last because they're slow to make, and on a slow device the beat can't wait.
   notes =
-    voices(now).map(((voice, after)) => Cue { sound: :voice(voice), delay_ms: landing + after })
+    voices(now).map(((voice, after)) => Cue { sound: :voice(voice), due_in_ms: landing + after })
 
   // These steps keep the proof quick.
   prove thumps_in(notes).is_empty()
@@ -76,16 +76,16 @@ pub fn pat_cues(now: Session) -> List<Cue> {
 
   // They're heard half a beat and three quarters of a beat after it is, to the millisecond.
   claim every at, cue in result {
-    (4 * (now.elapsed + cue.delay_ms - now.landing_ms()) - (2 + at) * now.beat_ms()).abs() < 4
+    (4 * (now.elapsed + cue.due_in_ms - now.landing_ms()) - (2 + at) * now.beat_ms()).abs() < 4
   }
 
   pair = pats_of(now) else return []
   landing = now.landing_ms() - now.elapsed
   [
-    Cue { sound: :pat(tone.tone_of(pair.average)), delay_ms: landing + now.beat_ms() / 2 },
+    Cue { sound: :pat(tone.tone_of(pair.average)), due_in_ms: landing + now.beat_ms() / 2 },
     Cue {
       sound: :pat(tone.tone_of(pair.coming)),
-      delay_ms: landing + (3 * now.beat_ms()).ceil_div(4),
+      due_in_ms: landing + (3 * now.beat_ms()).ceil_div(4),
     },
   ]
 }

@@ -9,13 +9,13 @@ fn after_beats(count: Int) -> Session {
 fn notes(now: Session) -> List<Text> {
   beat_cues(now).filter_map(cue => {
     :voice(voice) = cue.sound else return none
-    some("{voice.singer.name} {voice.vocable.name} {voice.pitch} at {cue.delay_ms}")
+    some("{voice.singer.name} {voice.vocable.name} {voice.pitch} at {cue.due_in_ms}")
   })
 }
 
 test "the count has a knock on each beat, and the keynote on its first" {
   expect notes(after_beats(0)) == ["morag mm 62 at 220"]
-  expect beat_cues(after_beats(1)) == [Cue { sound: :knock, delay_ms: 220 }]
+  expect beat_cues(after_beats(1)) == [Cue { sound: :knock, due_in_ms: 220 }]
 }
 
 test "the leader opens with a snap, over a drone" {
@@ -47,7 +47,7 @@ test "the drone starts once in each of the leader's lines, and lasts the line" {
 test "a late frame doesn't make the sound late" {
   var now = after_beats(0)
   _ = now.advance(880 + 50)
-  expect beat_cues(now) == [Cue { sound: :knock, delay_ms: 170 }]
+  expect beat_cues(now) == [Cue { sound: :knock, due_in_ms: 170 }]
 }
 
 test "no knock or thump has to wait for a voice to be made" {
@@ -59,7 +59,7 @@ test "the neighbors thump as the beat lands, and those far from the leader a lit
   thumps = beat_cues(after_beats(4)).filter_map(cue => {
     :thump(thump) = cue.sound else return none
     if thump.place == Neighbor.effie.place { return none }
-    some((Int(thump.place), Int(thump.force), cue.delay_ms))
+    some((Int(thump.place), Int(thump.force), cue.due_in_ms))
   })
 
   expect thumps == [(2, 1, 236), (6, 3, 220), (8, 3, 228), (10, 1, 236)]
@@ -72,7 +72,7 @@ fn leaders_verse(edit now: Session) -> List<(Voice, Int)> {
   while now.is_singing() {
     for cue in beat_cues(now) {
       if cue.sound is :voice(voice) and voice.singer == :morag {
-        sung.push((voice, time + cue.delay_ms))
+        sung.push((voice, time + cue.due_in_ms))
       }
     }
 
@@ -128,5 +128,5 @@ test "the pats come half a beat and three quarters of a beat after it lands, eve
   now.allow_for(delay)
   for _ in 0..4 { _ = now.advance(now.beat_ms()) }
   _ = now.advance(each(0, 50))
-  expect pat_cues(now).map(cue => now.elapsed + cue.delay_ms - now.landing_ms()) == offsets
+  expect pat_cues(now).map(cue => now.elapsed + cue.due_in_ms - now.landing_ms()) == offsets
 }

@@ -13,7 +13,7 @@ pub port Speaker {
   hush()
 
   // How long the device says that it takes to play a sound, or 0 if it doesn't say.
-  delay_ms() -> Size
+  reported_delay_ms() -> Size
 }
 
 pub data BrowserSpeaker {}
@@ -27,7 +27,7 @@ pub BrowserSpeaker is Speaker {
 
   fn hush(self) { fade_out() }
 
-  fn delay_ms(self) -> Size { device_delay_ms() }
+  fn reported_delay_ms(self) -> Size { ask_for_delay() }
 }
 
 data Room { context: AudioContext, input: AudioNode }
@@ -45,7 +45,7 @@ fn play_cues(cues: [Cue]) {
     cue = cues[start.calls.size]
     identical(clip, mix.clip_of(cue.sound))
       and last sending_time(_) returned now
-      and identical(time, time_after(now, cue.delay_ms))
+      and identical(time, time_after(now, cue.due_in_ms))
   }
 
   open_room()
@@ -57,14 +57,14 @@ fn play_cues(cues: [Cue]) {
 
   now = sending_time(context)
   for cue in cues {
-    start(context, mix.clip_of(cue.sound), output, time_after(now, cue.delay_ms))
+    start(context, mix.clip_of(cue.sound), output, time_after(now, cue.due_in_ms))
   }
 }
 
-fn device_delay_ms() -> Size {
+fn ask_for_delay() -> Size {
   open_room()
   Room { context, .. } = @room else return 0
-  reported_delay_ms(context)
+  delay_reported_by(context)
 }
 
 fn open_room() {
@@ -76,26 +76,26 @@ fn has_sound() -> Bool { window.supports("AudioContext") }
 // When a sound had to be started to be heard now. Sounds are sent early by as long as the device
 // takes to play them, up to the longest delay that the song allows for.
 fn sending_time(context: AudioContext) -> F64 {
-  context.current_time - F64(min(reported_delay_ms(context), longest_delay_ms)) / 1000.0
+  context.current_time - F64(min(delay_reported_by(context), longest_delay_ms)) / 1000.0
 }
 
 // A new limiter starts nearly shut and takes about this long to open, so nothing is played sooner.
 const warm_up_seconds = 0.12
 
 // Web Audio counts in seconds, from when the room was made.
-fn time_after(now: F64, delay_ms: Int) -> F64 {
-  // This covers a page that has been open for a year, and a delay of many beats.
-  claim if warm_up_seconds <= now <= 4e7 and 0 <= delay_ms <= 60_000 {
-    (1000.0 * (result - now) - F64(delay_ms)).abs() <= 0.01
+fn time_after(now: F64, due_in_ms: Int) -> F64 {
+  // This covers a page that has been open for a year, and a sound that's many beats away.
+  claim if warm_up_seconds <= now <= 4e7 and 0 <= due_in_ms <= 60_000 {
+    (1000.0 * (result - now) - F64(due_in_ms)).abs() <= 0.01
   }
 
   claim if now.is_finite() { result >= warm_up_seconds }
 
-  max(warm_up_seconds, now + F64(delay_ms) / 1000.0)
+  max(warm_up_seconds, now + F64(due_in_ms) / 1000.0)
 }
 
 // Older versions of Safari don't report this.
-fn reported_delay_ms(context: AudioContext) -> Size {
+fn delay_reported_by(context: AudioContext) -> Size {
   if not context.supports("outputLatency") { return 0 }
   (1000.0 * context.output_latency).round().to_int_clamped(0, Size.largest())
 }

@@ -23,13 +23,16 @@ const usual_landing_ms = 220
 const usual_delay_ms = 200
 
 // With a longer delay, the page has this long to notice that a beat has begun, and send its sounds.
+// It's all that the latest lean leaves to spare, in a beat that lasts the delay plus 450 ms. The
+// claims promise only 20 ms, since they cover every delay, and the usual landing leaves just that
+// after a delay of 200.
 const sending_ms = 30
 
 // In the singing, a delay may be this much over what's allowed for before the player is warned.
 const unwarned_ms = 50
 
 // How long a device takes to play a sound, as far as that's allowed for.
-pub type Delay = Int where 0 <= it <= longest_delay_ms
+pub type AllowedDelay = Int where 0 <= it <= longest_delay_ms
 
 pub type Timing = early | on_beat | late
 
@@ -38,7 +41,8 @@ pub type Timing = early | on_beat | late
 pub type Hands = raised | pressing(since: Int, leans_at: Int) | lifted(Stroke)
 
 // `counts_left` is how many beats, with this one, the leader has still to count before the singing.
-// `is_passing` says whether this beat began with a pass. `last_try` is the spread of the previous
+// `is_passing` says whether this beat began with a pass. `allowed_delay_ms` is what the latest
+// count took up of the delay that the device reported. `last_try` is the spread of the previous
 // song on this cloth, and is kept here so that it goes when the cloth does.
 pub type Session {
   pub readonly tweed: Tweed,
@@ -48,7 +52,7 @@ pub type Session {
   pub readonly elapsed: Int = 0,
   pub readonly hands: Hands = :raised,
   pub readonly is_passing: Bool = false,
-  pub readonly delay_ms: Delay = 0,
+  pub readonly allowed_delay_ms: AllowedDelay = 0,
   pub readonly last_try: Size? = none,
 }
   // A beat is only ever kept while it's being sung, and by a press that was in time.
@@ -103,10 +107,14 @@ pub proof fn same_strokes_give_the_same_bolt(a: Session, b: Session) {
 // When in the beat everyone thumps, which is the moment that presses are judged by.
 pub fn Session.landing_ms(self) -> Int {
   // A sound that's sent in the beat's first 20 ms can be heard by then.
-  claim result >= 20 + @delay_ms
-  claim if @delay_ms <= 200 { result == 220 }
+  claim result >= 20 + @allowed_delay_ms
+  claim result == if @allowed_delay_ms <= 200 { 220 } else { @allowed_delay_ms + 30 }
 
-  if @delay_ms <= usual_delay_ms { usual_landing_ms } else { @delay_ms + sending_ms }
+  if @allowed_delay_ms <= usual_delay_ms {
+    usual_landing_ms
+  } else {
+    @allowed_delay_ms + sending_ms
+  }
 }
 
 pub fn Session.beat_ms(self) -> Int {
@@ -115,7 +123,9 @@ pub fn Session.beat_ms(self) -> Int {
 
   // Only a delay of over 200 ms slows the song, and only to that delay plus 450 ms.
   spec usual = @tweed.beat_ms(@waulking.sung.size)
-  claim usual <= result <= if @delay_ms <= 200 { usual } else { max(usual, @delay_ms + 450) }
+  claim usual
+    <= result
+    <= if @allowed_delay_ms <= 200 { usual } else { max(usual, @allowed_delay_ms + 450) }
 
   max(@tweed.beat_ms(@waulking.sung.size), @landing_ms() + leeway_ms + lean_ms)
 }
@@ -123,10 +133,11 @@ pub fn Session.beat_ms(self) -> Int {
 // Takes up the delay that the device reports, but only during a count. In the singing, that would
 // jolt the beat, and could take back one that had landed.
 pub fn Session.allow_for(edit self, reported_ms: Size) {
-  claim @delay_ms == if @counts_left > 0 { min(reported_ms, 400) } else { old @delay_ms }
-  claim identical(self, Session { ..old self, delay_ms: @delay_ms })
+  claim @allowed_delay_ms
+    == if @counts_left > 0 { min(reported_ms, 400) } else { old @allowed_delay_ms }
+  claim identical(self, Session { ..old self, allowed_delay_ms: @allowed_delay_ms })
 
-  if @counts_left > 0 { @delay_ms = min(reported_ms, longest_delay_ms) }
+  if @counts_left > 0 { @allowed_delay_ms = min(reported_ms, longest_delay_ms) }
 }
 
 // Whether the player should be warned of the delay that the device reports.
@@ -137,10 +148,10 @@ pub fn Session.is_sound_late(self, reported_ms: Size) -> Bool {
   // A delay of over 400 ms is always warned of. Any other is just when it has outgrown a verse.
   claim if reported_ms > 400 { result }
   claim if reported_ms <= 400 {
-    result == (@is_singing() and reported_ms > 250 and reported_ms > @delay_ms + 50)
+    result == (@is_singing() and reported_ms > 250 and reported_ms > @allowed_delay_ms + 50)
   }
 
-  allowance = max(@delay_ms, usual_delay_ms)
+  allowance = max(@allowed_delay_ms, usual_delay_ms)
   reported_ms > longest_delay_ms or (@is_singing() and reported_ms > allowance + unwarned_ms)
 }
 
@@ -267,7 +278,7 @@ pub fn Session.advance(edit self, ms: Size) -> Bool {
   }
 
   // Short of a stall, no time is lost or gained, so the beat doesn't drift.
-  claim @delay_ms == old @delay_ms
+  claim @allowed_delay_ms == old @allowed_delay_ms
   claim @elapsed == if result { min(time - old @beat_ms(), @landing_ms()) } else { time }
 
   overrun = @elapsed + ms - @beat_ms()

@@ -1,7 +1,7 @@
 import random
 
 // Crotal's first beats last 880 ms, and land after 220 unless the device is slow.
-fn at_first_beat(delay: Delay = 0) -> Session {
+fn at_first_beat(delay: AllowedDelay = 0) -> Session {
   var session = Session(:crotal, 1)
   session.allow_for(delay)
   for _ in 0..4 { _ = session.advance(880) }
@@ -151,7 +151,7 @@ test "a delay that changes during the singing waits for a count" {
 type Step = wait(u8) | stall | press(u8) | release(u8) | break_off | delay(u8)
 
 test "the cloth that's shown never grows or jumps, whatever the player or the device does" (
-  first_delay: Delay,
+  first_delay: AllowedDelay,
   steps: List<Step>,
 ) {
   var session = at_first_beat(delay: first_delay)
@@ -224,7 +224,7 @@ fn play_song(edit session: Session, choose: fn(Waulking) -> Stroke) {
 test "another try begins just as the first did, apart from knowing its spread" (
   tweed: Tweed,
   seed: u32,
-  delay: Delay,
+  delay: AllowedDelay,
 ) {
   var session = Session(tweed, seed)
   session.allow_for(delay)
@@ -238,7 +238,7 @@ test "the same strokes give the same bolt on every try, despite pauses and a slo
   tweed: Tweed,
   seed: u32,
   strokes: List<Stroke>,
-  delay: Delay,
+  delay: AllowedDelay,
 ) {
   var first = Session(tweed, seed)
   play_song(edit first, it => strokes.get(it.strokes.size) else :lean)

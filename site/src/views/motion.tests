@@ -30,7 +30,7 @@ test "on a slow device, the cloth, the hands and the ring all arrive with the la
 type Step = frame | wait(u8) | press | release | break_off
 
 test "the cloth is never seen to move backward, or to stray from its place" (
-  delay: session.Delay,
+  delay: session.AllowedDelay,
   steps: List<Step>,
 ) {
   var now = Session(:minch, 1)

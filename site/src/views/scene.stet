@@ -2,10 +2,10 @@
 import ../rules/measure
 import ../rules/session { Session }
 import ./cloth_loop { ClothLoop }
-import ./cue { Rings }
 import ./gauge { Gauge }
 import ./motion
 import ./people { People }
+import ./prompts { Rings }
 
 const table_radius = 326.0
 

@@ -6,7 +6,7 @@ import ../music/tune
 import ../rules/leader
 import ../rules/neighbors { Neighbor }
 import ../song
-import ./cue { prompt }
+import ./prompts { prompt }
 import ./thump_area { ThumpArea }
 
 pub view SongPanel() {
@@ -50,7 +50,7 @@ view Progress() {
 // The line that's being sung, for anyone who wants to join in.
 view Syllables() {
   // A beat begins a little before it's heard, so the light waits for it.
-  live light_delay_ms = song.now.landing_ms() - 60
+  live light_wait_ms = song.now.landing_ms() - 60
 
   <div class="syllables">
     if song.now.waulking.verse is some(verse) {
@@ -61,7 +61,7 @@ view Syllables() {
       for note in line.notes key note.start {
         <span
           class.current={song.now.is_singing() and note.is_in_beat(verse)}
-          style.transition-delay="{@light_delay_ms}ms"
+          style.transition-delay="{@light_wait_ms}ms"
         >
           "{note.vocable.spelling} "
         </span>
@@ -76,7 +76,7 @@ view LateSound() {
   // This goes on during a pause, which is when a player would try another device.
   task watch_delay {
     loop {
-      @reported_ms = Speaker.delay_ms()
+      @reported_ms = Speaker.reported_delay_ms()
       await sleep(250ms)
     }
   }

@@ -36,7 +36,7 @@ pub view Welcome() {
       </dd>
     </dl>
     <div class="tweeds" role="group" aria-label="Tweed">
-      for choice in Tweed.all { <TweedButton choice={choice}/> }
+      for tweed in Tweed.all { <TweedButton tweed={tweed}/> }
     </div>
     <label>
       <input
@@ -61,16 +61,12 @@ pub view Welcome() {
   </section>
 }
 
-view TweedButton(choice: Tweed) {
-  <button
-    class="plain tweed"
-    aria-pressed={song.now.tweed == choice}
-    on.click={game.choose(choice)}
-  >
-    <svg aria-hidden="true"><Swatch outline="M0 0H240V36H0Z" tweed={choice} length={660.0}/></svg>
-    <span>{choice.called}</span>
-    <small>{choice.pace}</small>
-    if bests.spread_of(choice, game.chosen_mode) is some(best) {
+view TweedButton(tweed: Tweed) {
+  <button class="plain tweed" aria-pressed={song.now.tweed == tweed} on.click={game.choose(tweed)}>
+    <svg aria-hidden="true"><Swatch outline="M0 0H240V36H0Z" tweed={tweed} length={660.0}/></svg>
+    <span>{tweed.called}</span>
+    <small>{tweed.pace}</small>
+    if bests.spread_of(tweed, game.chosen_mode) is some(best) {
       <small class="best">"best {best} mm"</small>
     }
   </button>
