@@ -1,24 +1,17 @@
 // Trying a cloth again.
-import test_tabs { BrowserTab, css, open_tab, wait }
+import test_tabs { BrowserTab, css, wait }
 import ./helpers {
-  SilentSpeaker, figure, heard, lengths, open_at_first_beat, patted_lengths, play_out,
-  players_pitches, shades, thump, turn,
+  SilentSpeaker, by_ear_switch, figure, heard, lengths, open_at_first_beat, open_page,
+  patted_lengths, play_out, players_pitches, shades, spread, start_song, thump, turn, tweed_button,
 }
 import ./music/speaker { Speaker }
 import ./rules/neighbors { Neighbor }
+import ./rules/tweed { Tweed }
 
 with test_tabs, Speaker = SilentSpeaker {}
 
 const try_again = "Try this cloth again"
 const same_cloth = "The same cloth again"
-const by_ear = "By ear alone, with no chalk marks"
-
-// Presses a button that starts a song, and waits for its first beat.
-fn start(tab: BrowserTab, button: Str = "Take your seat", beat: Duration = 880ms) {
-  tab.set_frame_rate(20)
-  tab.click(button)
-  wait(4 * beat + 240ms)
-}
 
 fn chalk(tab: BrowserTab) -> List<Text?> {
   List.filled_by(12, n => tab.attribute(css(".mark:nth-of-type({n + 1})"), "y2"))
@@ -28,22 +21,17 @@ fn is_slack(tab: BrowserTab, section: Int) -> Bool {
   tab.count(css(".mark.slack:nth-of-type({section + 1})")) == 1
 }
 
-fn spread(tab: BrowserTab) -> Int {
-  waulked = lengths(tab, "waulked").sorted()
-  waulked[11] - waulked[0]
-}
-
 fn last_try(tab: BrowserTab) -> Text? {
   if tab.texts(css("dt")).has("Last try") { figure(tab, "Last try") } else { none }
 }
 
 test "tapping every beat of the same cloth again gives the same sounds and the same bolt" {
   set_time_limit(240s)
-  tab = open_tab("/")
+  tab = open_page()
   offered = (chalk(tab), shades(tab))
   expect not tab.is_visible(same_cloth)
-  start(tab)
-  play_out(tab, () => false)
+  start_song(tab)
+  play_out(tab, _ => false)
   (woven, waulked) = (lengths(tab, "woven"), lengths(tab, "waulked"))
   (figures, sounds) = (tab.texts(css("dd")), heard())
   expect last_try(tab) is none
@@ -52,8 +40,8 @@ test "tapping every beat of the same cloth again gives the same sounds and the s
   expect tab.is_visible(same_cloth) and tab.texts(css("[aria-pressed=true] span")) == ["Crotal"]
   expect (chalk(tab), shades(tab)) == offered
   expect turn(tab) == "rotate(0)" and tab.texts(css(".gauge .in-hand")) == ["1"]
-  start(tab)
-  play_out(tab, () => false)
+  start_song(tab)
+  play_out(tab, _ => false)
   expect lengths(tab, "woven") == woven and lengths(tab, "waulked") == waulked
   expect tab.texts(css("dd"))[..figures.size] == figures and last_try(tab) == "{spread(tab)} mm"
   expect heard() == sounds + sounds
@@ -74,16 +62,11 @@ fn effies_forces() -> List<Int> {
 test "Effie sleeps, thumps and wallops on the same sung beats, when another try is played differently" {
   set_time_limit(240s)
   tab = open_at_first_beat()
-  play_out(tab, () => false)
+  play_out(tab, _ => false)
   first = effies_forces()
   tab.click(try_again)
-  start(tab)
-  var beats = 0
-  play_out(tab, () => {
-    beats += 1
-    if beats == 3 { beats += 1 }
-    beats % 5 == 0
-  }, missed_beat: 3)
+  start_song(tab)
+  play_out(tab, beat => beat.number % 5 == 0, misses: beat => beat.number == 3)
 
   second = effies_forces()[first.size..]
   expect figure(tab, "Beats kept") == "{second.size - 1} of {second.size}"
@@ -94,22 +77,19 @@ test "Effie sleeps, thumps and wallops on the same sung beats, when another try 
 
 test "each try is compared with the one just before, and the best of them is saved" {
   set_time_limit(480s)
-  tab = open_tab("/")
-  tab.click(css(".tweed", showing: "Heather"))
+  tab = open_page(tweed: :heather)
   var spreads = List<Int>()
   for plan in ["all", "slack", "all but one", "most slack"] {
-    start(tab, beat: 780ms)
-    var beats = 0
-    play_out(tab, () => {
-      beats += 1
-      is_marked = is_slack(tab, (beats - 1) % 12)
+    start_song(tab, tweed: :heather)
+    play_out(tab, beat => {
+      is_marked = is_slack(tab, (beat.number - 1) % 12)
       match plan {
         "all" => true
         "slack" => is_marked
-        "all but one" => beats % 12 != 1
-        else => is_marked != (beats % 7 == 0)
+        "all but one" => beat.number % 12 != 1
+        else => is_marked != (beat.number % 7 == 0)
       }
-    }, first_beat: 780ms)
+    }, tweed: :heather)
 
     expect last_try(tab) == spreads.last().map(it => "{it} mm")
     spreads.push(spread(tab))
@@ -124,7 +104,7 @@ test "each try is compared with the one just before, and the best of them is sav
 test "another try starts from the first verse, and counts only its own strokes" {
   set_time_limit(240s)
   tab = open_at_first_beat()
-  play_out(tab, () => true, misses: 3)
+  play_out(tab, _ => true, misses: beat => beat.in_verse <= 3)
   expect figure(tab, "Leans") != "0" and figure(tab, "Leans on tight cloth") != "0"
   tab.click(try_again)
   tab.set_frame_rate(50)
@@ -140,7 +120,7 @@ test "another try starts from the first verse, and counts only its own strokes" 
 
   wait(280ms)
   earlier = players_pitches().size
-  play_out(tab, () => false)
+  play_out(tab, _ => false)
   beats = players_pitches().size - earlier
   expect figure(tab, "Beats kept") == "{beats} of {beats}"
   expect figure(tab, "Leans") == "0" and figure(tab, "Leans on tight cloth") == "0"
@@ -148,13 +128,12 @@ test "another try starts from the first verse, and counts only its own strokes" 
 
 test "a lesson's cloth is tried again as an ordinary song" {
   set_time_limit(240s)
-  tab = open_tab("/")
-  start(tab, button: "Take a lesson")
-  play_out(tab, () => true)
+  tab = open_at_first_beat(is_lesson: true)
+  play_out(tab, _ => true)
   (woven, earlier, pats) = (lengths(tab, "woven"), spread(tab), patted_lengths().size)
   tab.click(try_again)
-  start(tab)
-  play_out(tab, () => {
+  start_song(tab)
+  play_out(tab, _ => {
     expect tab.count(css(".mark")) == 12
     false
   })
@@ -164,7 +143,7 @@ test "a lesson's cloth is tried again as an ordinary song" {
   best = spread(tab)
   tab.click(try_again)
   expect tab.texts(css(".best")) == ["best {best} mm"]
-  start(tab)
+  start_song(tab)
   always(() => tab.count(css(".remark")) == 0, () => thump(tab, 80ms))
   expect tab.is_visible("Tapped")
 }
@@ -172,7 +151,7 @@ test "a lesson's cloth is tried again as an ordinary song" {
 test "trying again stops a bolt that's sounding" {
   set_time_limit(240s)
   tab = open_at_first_beat()
-  play_out(tab, () => true)
+  play_out(tab, _ => true)
   in_song = heard().size
   tab.click("Hear it before")
   wait(600ms)
@@ -185,21 +164,22 @@ test "whatever brings a new cloth forgets the old one" {
   set_time_limit(240s)
   way = each("Crotal", "Minch", "lesson", "by ear", "Waulk another", "Start over", "reload")
   tab = open_at_first_beat()
-  play_out(tab, () => true)
+  play_out(tab, _ => true)
   forgotten = lengths(tab, "woven")
   tab.click(try_again)
   expect tab.is_visible(same_cloth)
   match way {
-    "Crotal" | "Minch" => tab.click(css(".tweed", showing: way))
-    "lesson" => start(tab, button: "Take a lesson")
-    "by ear" => tab.click(by_ear)
+    "Crotal" => tab.click(tweed_button(:crotal))
+    "Minch" => tab.click(tweed_button(:minch))
+    "lesson" => start_song(tab, is_lesson: true)
+    "by ear" => tab.click(by_ear_switch)
     "Waulk another" => {
-      start(tab)
-      play_out(tab, () => true)
+      start_song(tab)
+      play_out(tab, _ => true)
       tab.click("Waulk another")
     }
     "Start over" => {
-      start(tab)
+      start_song(tab)
       thump(tab, 80ms)
       tab.press("escape")
       wait(1500ms)
@@ -209,28 +189,24 @@ test "whatever brings a new cloth forgets the old one" {
   }
 
   expect not tab.is_visible(same_cloth)
-  beat = if way == "Minch" { 700ms } else { 880ms }
-  if way != "lesson" { start(tab, beat: beat) }
-  play_out(tab, () => true, first_beat: beat)
+  tweed: Tweed = if way == "Minch" { :minch } else { :crotal }
+  if way != "lesson" { start_song(tab, tweed: tweed) }
+  play_out(tab, _ => true, tweed: tweed)
   expect lengths(tab, "woven") != forgotten and last_try(tab) is none
 }
 
 test "a cloth that has been measured is tried again with chalk, and sets no best by ear" {
   set_time_limit(240s)
-  tab = open_tab("/")
-  tab.click(by_ear)
   is_lesson = each(false, true)
-  start(tab, button: if is_lesson { "Take a lesson" } else { "Take your seat" })
-  play_out(tab, () => false)
+  tab = open_at_first_beat(is_by_ear: true, is_lesson: is_lesson)
+  play_out(tab, _ => false)
   (woven, earlier, pats) = (lengths(tab, "woven"), spread(tab), patted_lengths().size)
   tab.click(try_again)
-  expect tab.is_visible(same_cloth) and not tab.is_checked(by_ear)
-  start(tab)
-  var beats = 0
-  play_out(tab, () => {
+  expect tab.is_visible(same_cloth) and not tab.is_checked(by_ear_switch)
+  start_song(tab)
+  play_out(tab, beat => {
     expect tab.count(css(".mark")) == 12
-    beats += 1
-    is_slack(tab, (beats - 1) % 12)
+    is_slack(tab, (beat.number - 1) % 12)
   })
 
   best = spread(tab)
@@ -238,6 +214,6 @@ test "a cloth that has been measured is tried again with chalk, and sets no best
   expect lengths(tab, "woven") == woven and patted_lengths().size == pats
   tab.click(try_again)
   expect tab.texts(css(".best")) == ["best {best} mm"]
-  tab.click(by_ear)
+  tab.click(by_ear_switch)
   expect tab.texts(css(".best")) == if is_lesson { [] } else { ["best {earlier} mm"] }
 }

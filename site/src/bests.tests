@@ -1,5 +1,8 @@
 import test_tabs { css, open_tab, wait }
-import ./helpers { SilentSpeaker, open_at_first_beat, play_out, sing_out, wait_for_count }
+import ./helpers {
+  SilentSpeaker, by_ear_switch, open_at_first_beat, open_page, play_out, sing_out, spread,
+  start_song,
+}
 import ./music/speaker { Speaker }
 
 with test_tabs, Speaker = SilentSpeaker {}
@@ -9,31 +12,29 @@ test "only a more even bolt replaces a best, and playing by ear has bests of its
   earlier = each(3, 200)
   tab = open_at_first_beat()
   tab.store(:local, "bests", json.fill(`{"spreads": {"crotal": ?, "crotal by ear": 150}}`, earlier))
-  play_out(tab, () => true)
-  best = if earlier == 3 { "3 mm" } else { tab.texts(css(".spread strong")).join("") }
+  play_out(tab, _ => true)
+  best = if earlier == 3 { 3 } else { spread(tab) }
 
   tab.reload()
-  expect tab.texts(css(".best")) == ["best {best}"]
-  tab.click("By ear alone, with no chalk marks")
+  expect tab.texts(css(".best")) == ["best {best} mm"]
+  tab.click(by_ear_switch)
   expect tab.texts(css(".best")) == ["best 150 mm"]
 }
 
 test "a best goes to the tweed that was played, even if the player leaves as the song ends" {
   set_time_limit(120s)
-  tab = open_tab("/")
-  tab.click(css(".tweed", showing: "Minch"))
-  tab.click("Take your seat")
-  wait(4 * 700ms + 240ms)
-  sing_out(tab, () => true, first_beat: 700ms)
+  tab = open_page(tweed: :minch)
+  start_song(tab, tweed: :minch)
+  _ = sing_out(tab, _ => true, tweed: :minch)
 
   // There's a moment with no buttons, for the player to stop tapping.
   wait(2s)
   expect tab.is_visible("That'll do.")
   tab.hide()
   tab.show()
-  spread = tab.texts(css(".spread strong")).join("")
+  best = spread(tab)
   tab.click("Waulk another")
-  expect tab.texts(css("[aria-pressed=true] :is(span, .best)")) == ["Minch", "best {spread}"]
+  expect tab.texts(css("[aria-pressed=true] :is(span, .best)")) == ["Minch", "best {best} mm"]
   expect tab.count(css(".best")) == 1
 }
 
@@ -41,7 +42,7 @@ test "turning \"By ear alone\" on and off shows each best in turn, unchanged" {
   tab = open_tab("/")
   tab.store(:local, "bests", `{"spreads": {"crotal": 12, "crotal by ear": 31}}`)
   for best in ["best 31 mm", "best 12 mm", "best 31 mm", "best 12 mm"] {
-    tab.click("By ear alone, with no chalk marks")
+    tab.click(by_ear_switch)
     expect tab.texts(css(".best")) == [best]
   }
 }
@@ -49,25 +50,20 @@ test "turning \"By ear alone\" on and off shows each best in turn, unchanged" {
 test "Escape at the song's end brings the measuring at once, and saves a best unless it's a lesson" {
   set_time_limit(120s)
   is_lesson = each(false, true)
-  tab = open_tab("/")
-  tab.set_frame_rate(20)
-  if is_lesson { tab.click("By ear alone, with no chalk marks") }
-  tab.click(if is_lesson { "Take a lesson" } else { "Take your seat" })
-  wait_for_count()
-  sing_out(tab, () => true)
+  tab = open_at_first_beat(is_by_ear: is_lesson, is_lesson: is_lesson)
+  _ = sing_out(tab, _ => true)
   expect tab.texts(css("h2, .needed, .pad strong"))
     == ["That'll do.", "Mòrag is unpicking the seam.", "Hands off"]
 
   tab.press("escape")
-  [spread] = tab.texts(css(".spread strong")) else panic("the bolt has been measured")
-  measuring = tab.screen()
+  (measuring, best) = (tab.screen(), spread(tab))
   tab.press("escape")
   expect tab.screen() == measuring
 
   tab.click("Waulk another")
-  expect tab.texts(css(".best")) == if is_lesson { [] } else { ["best {spread}"] }
+  expect tab.texts(css(".best")) == if is_lesson { [] } else { ["best {best} mm"] }
   expect (tab.stored(:local, "bests") is none) == is_lesson
-  expect tab.is_checked("By ear alone, with no chalk marks") == is_lesson
+  expect tab.is_checked(by_ear_switch) == is_lesson
 }
 
 test "saved bests that were cut short show as none, and the next song's best is saved" {
@@ -76,11 +72,9 @@ test "saved bests that were cut short show as none, and the next song's best is 
   tab.store(:local, "bests", `{"spreads": {"crot`)
   tab.reload()
   expect tab.is_visible("Take your seat") and tab.texts(css(".best")) == []
-  tab.set_frame_rate(20)
-  tab.click("Take your seat")
-  wait_for_count()
-  play_out(tab, () => true)
-  spread = tab.texts(css(".spread strong")).join("")
+  start_song(tab)
+  play_out(tab, _ => true)
+  best = spread(tab)
   tab.reload()
-  expect tab.texts(css("[aria-pressed=true] :is(span, .best)")) == ["Crotal", "best {spread}"]
+  expect tab.texts(css("[aria-pressed=true] :is(span, .best)")) == ["Crotal", "best {best} mm"]
 }

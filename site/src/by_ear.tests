@@ -1,23 +1,14 @@
 // Playing by the pats.
 import random
-import test_tabs { BrowserTab, css, open_tab, wait }
+import test_tabs { css, open_tab, wait }
 import ./helpers {
-  SilentSpeaker, figure, heard, mistakes, open_at_first_beat, patted_lengths, players_pitches,
-  thump, wait_for_count,
+  SilentSpeaker, figure, heard, mistakes, open_at_first_beat, open_page, patted_lengths,
+  players_pitches, thump,
 }
 import ./music/speaker { Speaker }
 import ./rules/tweed { Tweed }
 
 with test_tabs, Speaker = SilentSpeaker {}
-
-fn take_seat_by_ear(tweed: Tweed) -> BrowserTab {
-  tab = open_tab("/")
-  tab.set_frame_rate(20)
-  tab.click(css(".tweed", showing: tweed.called))
-  tab.click("By ear alone, with no chalk marks")
-  tab.click("Take your seat")
-  tab
-}
 
 test "the first screen says what the pats mean" {
   expect open_tab("/").has_text(css("dl"), "A rising pair means slack.")
@@ -30,8 +21,7 @@ test "a song with chalk has no pats" {
 }
 
 test "after a pause, the count's last beat pats the section that's now in the player's hands" {
-  tab = take_seat_by_ear(:crotal)
-  wait_for_count()
+  tab = open_at_first_beat(is_by_ear: true)
   tab.press("space")
   hushes = Speaker.hush.calls.size
   tab.press("escape")
@@ -57,7 +47,8 @@ fn wait_for_beat() {
 test "following the pats makes no mistake, despite misses and pauses" {
   set_time_limit(120s)
   tweed = each(Tweed.crotal, Tweed.heather, Tweed.minch)
-  tab = take_seat_by_ear(tweed)
+  tab = open_page(tweed: tweed, is_by_ear: true)
+  tab.click("Take your seat")
   tab.set_frame_rate(10)
   var dice = random.new(Int(tweed)), pats = List<Int>()
   while not tab.is_visible("That'll do.") {

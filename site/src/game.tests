@@ -127,26 +127,16 @@ fn lengths_by_sound(woven: List<Int>) -> List<Int> {
 test "the sounds of a whole song account for every millimeter of the finished bolt" {
   set_time_limit(120s)
   tab = open_at_first_beat()
-  var beats = 0
-  play_out(tab, () => {
-    beats += 1
-    beats % 5 < 2
-  }, misses: each(0, 3))
+  missed = each(0, 3)
+  play_out(tab, beat => beat.number % 5 < 2, misses: beat => beat.in_verse <= missed)
 
   expect lengths_by_sound(lengths(tab, "woven")) == lengths(tab, "waulked")
 }
 
 test "the pats and remarks of a lesson do no work on the cloth" {
   set_time_limit(120s)
-  tab = open_tab("/")
-  tab.set_frame_rate(20)
-  tab.click("Take a lesson")
-  wait_for_count()
-  var beats = 0
-  play_out(tab, () => {
-    beats += 1
-    beats % 5 < 2
-  }, misses: 1)
+  tab = open_at_first_beat(is_lesson: true)
+  play_out(tab, beat => beat.number % 5 < 2, misses: beat => beat.in_verse == 1)
 
   expect heard().any(sound => sound is :pat(_))
   expect lengths_by_sound(lengths(tab, "woven")) == lengths(tab, "waulked")
@@ -215,11 +205,7 @@ fn kept_beats(woven: List<Int>) -> List<Kept> {
 test "the sounds of a whole song account for every choice and mistake that's counted" {
   set_time_limit(120s)
   tab = open_at_first_beat()
-  var beats = 0
-  play_out(tab, () => {
-    beats += 1
-    beats % 5 < 2
-  }, misses: 1)
+  play_out(tab, beat => beat.number % 5 < 2, misses: beat => beat.in_verse == 1)
 
   judged =
     kept_beats(lengths(tab, "woven")).filter(it => not it.is_after_miss and it.excess.abs() > 3.0)

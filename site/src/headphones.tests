@@ -1,6 +1,6 @@
 // Playing by ear on a device that's slow to play what it's sent.
 import test_tabs { BrowserTab, css, open_tab, wait }
-import ./helpers { turn }
+import ./helpers { open_page, turn }
 import ./music/score { Cue }
 import ./music/speaker { Speaker }
 import ./rules/neighbors { Neighbor }
@@ -33,15 +33,6 @@ SlowSpeaker is Speaker {
   fn reported_delay_ms(self) -> Size { Headphones.reported_delay_ms() }
 }
 
-fn take_seat(tweed: Str, delay: Size) -> BrowserTab {
-  Headphones.set_delay(delay)
-  tab = open_tab("/")
-  tab.set_frame_rate(20)
-  tab.click(css(".tweed", showing: tweed))
-  tab.click("Take your seat")
-  tab
-}
-
 // Waits until `offset` after a beat is heard. The first knock is beat 0. A fake's clock may be as
 // far behind the page's as the wait that it's in, so this takes short ones.
 fn wait_to_hear(beat: Int, offset: Duration) {
@@ -51,7 +42,9 @@ fn wait_to_hear(beat: Int, offset: Duration) {
 
 test "on the quick tweed, a late press on a heard beat can still be a lean or a tap" {
   set_time_limit(120s)
-  tab = take_seat("Minch", 400)
+  Headphones.set_delay(400)
+  tab = open_page(tweed: :minch)
+  tab.click("Take your seat")
   for beat, (held, words) in [(290ms, "Leaned"), (200ms, "Tapped")] {
     wait_to_hear(4 + beat, 110ms)
     tab.key_down("space")
@@ -68,7 +61,8 @@ test "on the quick tweed, a late press on a heard beat can still be a lean or a 
 
 test "a delay that's reported only once sound has begun is allowed for" {
   set_time_limit(120s)
-  tab = take_seat("Crotal", 0)
+  tab = open_page(tweed: :crotal)
+  tab.click("Take your seat")
   wait(200ms)
   Headphones.set_delay(300)
   wait_to_hear(4, 110ms)
@@ -79,7 +73,9 @@ test "a delay that's reported only once sound has begun is allowed for" {
 test "a delay that changes during a pause is allowed for on carrying on" {
   set_time_limit(120s)
   (before, after) = each((0, 400), (400, 0))
-  tab = take_seat("Crotal", before)
+  Headphones.set_delay(before)
+  tab = open_page(tweed: :crotal)
+  tab.click("Take your seat")
   wait_to_hear(5, 0ms)
   tab.click("Pause")
   Headphones.set_delay(after)
@@ -91,7 +87,8 @@ test "a delay that changes during a pause is allowed for on carrying on" {
 
 test "a delay that changes mid-verse loses no pass, and is allowed for in the next verse" {
   set_time_limit(120s)
-  tab = take_seat("Crotal", 0)
+  tab = open_page(tweed: :crotal)
+  tab.click("Take your seat")
   wait_to_hear(4, 0ms)
   tab.press("space")
   Headphones.set_delay(400)
@@ -109,7 +106,9 @@ test "a delay that changes mid-verse loses no pass, and is allowed for in the ne
 
 test "the syllables wait for the beat to be heard" {
   (delay, light) = each((0, "160ms"), (400, "370ms"))
-  tab = take_seat("Crotal", delay)
+  Headphones.set_delay(delay)
+  tab = open_page(tweed: :crotal)
+  tab.click("Take your seat")
   style = tab.attribute(css(".syllables span:first-of-type"), "style") else ""
   expect style.contains("transition-delay: {light}")
 }
@@ -118,7 +117,9 @@ const late = "Your sound is arriving late. Follow the ring, or try a speaker or 
 
 test "only a delay of over 400 ms is warned of, while the song is playing or paused" {
   delay = each(0, 200, 400, 401, 500)
-  tab = take_seat("Minch", delay)
+  Headphones.set_delay(delay)
+  tab = open_page(tweed: :minch)
+  tab.click("Take your seat")
   expect tab.is_visible(late) == (delay > 400)
   tab.click("Pause")
   wait(1500ms)
@@ -128,7 +129,8 @@ test "only a delay of over 400 ms is warned of, while the song is playing or pau
 }
 
 test "the warning follows a delay that changes, even during a pause" {
-  tab = take_seat("Crotal", 0)
+  tab = open_page(tweed: :crotal)
+  tab.click("Take your seat")
   Headphones.set_delay(500)
   wait(300ms)
   expect tab.is_visible(late)
@@ -140,7 +142,8 @@ test "the warning follows a delay that changes, even during a pause" {
 
 test "a delay that grows in a verse is warned of, until the next count takes it up" {
   set_time_limit(240s)
-  tab = take_seat("Crotal", 0)
+  tab = open_page(tweed: :crotal)
+  tab.click("Take your seat")
   wait_to_hear(4, 0ms)
   tab.press("space")
   Headphones.set_delay(350)
@@ -173,7 +176,9 @@ test "a delay that grows in a verse is warned of, until the next count takes it 
 
 // Takes a seat at Crotal, and waits until the first sung beat is heard.
 fn singing_with(delay: Size) -> BrowserTab {
-  tab = take_seat("Crotal", delay)
+  Headphones.set_delay(delay)
+  tab = open_page(tweed: :crotal)
+  tab.click("Take your seat")
   wait(100ms)
   tab.set_frame_rate(2)
   wait(3s)

@@ -1,7 +1,9 @@
-// Steps that the page tests share. They're for Crotal, whose beats last 880 ms at first.
+// Steps that the page tests share. Unless they're given a tweed, they're for Crotal.
 import test_tabs { BrowserTab, css, open_tab, wait }
 import ./music/score { Cue, Sound }
 import ./music/speaker { Speaker }
+import ./rules/tweed { Tweed }
+import ./rules/waulking { Stroke }
 
 pub data SilentSpeaker {}
 
@@ -11,14 +13,39 @@ pub SilentSpeaker is Speaker {
   fn reported_delay_ms(self) -> Size { 0 }
 }
 
-// Waits out the leader's count, until the next beat lands.
-pub fn wait_for_count() { wait(4 * 880ms + 240ms) }
+pub const by_ear_switch = "By ear alone, with no chalk marks"
 
-pub fn open_at_first_beat() -> BrowserTab {
+// The tests keep their own note of each tweed's pace, so that they'd notice a change in the game's.
+table first_beat(tweed: Tweed) -> Duration {
+  :crotal  => 880ms
+  :heather => 780ms
+  :minch   => 700ms
+}
+
+pub fn tweed_button(tweed: Tweed) -> Text { css(".tweed", showing: tweed.called) }
+
+// Opens the first screen, and makes these choices on it.
+pub fn open_page(tweed: Tweed? = none, is_by_ear: Bool = false) -> BrowserTab {
   tab = open_tab("/")
   tab.set_frame_rate(20)
-  tab.click("Take your seat")
-  wait_for_count()
+  if tweed is some(chosen) { tab.click(tweed_button(chosen)) }
+  if is_by_ear { tab.click(by_ear_switch) }
+  tab
+}
+
+// Waits out the leader's count in the first verse, until the next beat lands.
+pub fn wait_for_count(tweed: Tweed = :crotal) { wait(4 * first_beat(tweed) + 240ms) }
+
+// Starts a song from the first screen, and waits for its first beat.
+pub fn start_song(tab: BrowserTab, tweed: Tweed = :crotal, is_lesson: Bool = false) {
+  tab.set_frame_rate(20)
+  tab.click(if is_lesson { "Take a lesson" } else { "Take your seat" })
+  wait_for_count(tweed: tweed)
+}
+
+pub fn open_at_first_beat(is_by_ear: Bool = false, is_lesson: Bool = false) -> BrowserTab {
+  tab = open_page(is_by_ear: is_by_ear)
+  start_song(tab, is_lesson: is_lesson)
   tab
 }
 
@@ -53,6 +80,12 @@ pub fn lengths(tab: BrowserTab, bolt: Str) -> List<Int> {
   tab.texts(css(".{bolt} .length")).filter_map(text => text.to_int())
 }
 
+// A bolt's spread, worked out from those lengths.
+pub fn spread(tab: BrowserTab, bolt: Str = "waulked") -> Int {
+  ascending = lengths(tab, bolt).sorted()
+  ascending[11] - ascending[0]
+}
+
 // The figure that the measuring gives under this name.
 pub fn figure(tab: BrowserTab, name: Str) -> Text {
   tab.texts(css("dd"))[tab.texts(css("dt")).find(name) else panic("there's such a figure")]
@@ -80,48 +113,54 @@ pub fn players_pitches() -> List<Int> {
   })
 }
 
-// Plays from the first beat to the measuring. `leans` is asked as each thump is heard.
-// `misses` is how many beats to let go by at the start of each verse, and `missed_beat` is one
-// more, counting sung beats from 1. Another tweed needs its own `first_beat`.
+// A sung beat. Both count from 1, and `number` goes on through the whole song.
+pub data Beat { number: Int, in_verse: Int }
+
+pub fn no_beat(_beat: Beat) -> Bool { false }
+
+// Plays from the first beat to the measuring. It lets each beat that `misses` picks go by, and asks
+// `leans` about any other as its thump is heard.
 pub fn play_out(
   tab: BrowserTab,
-  leans: fn() -> Bool,
-  misses: Int = 0,
-  missed_beat: Int? = none,
-  first_beat: Duration = 880ms,
+  leans: fn(Beat) -> Bool,
+  misses: fn(Beat) -> Bool = no_beat,
+  tweed: Tweed = :crotal,
 ) {
-  sing_out(tab, leans, misses: misses, missed_beat: missed_beat, first_beat: first_beat)
+  _ = sing_out(tab, leans, misses: misses, tweed: tweed)
   wait(3s)
 }
 
-// The same, but it stops just after the last beat.
+// The same, but it stops just after the last beat, and returns the strokes that it gave.
 pub fn sing_out(
   tab: BrowserTab,
-  leans: fn() -> Bool,
-  misses: Int = 0,
-  missed_beat: Int? = none,
-  first_beat: Duration = 880ms,
-) {
+  leans: fn(Beat) -> Bool,
+  misses: fn(Beat) -> Bool = no_beat,
+  tweed: Tweed = :crotal,
+) -> List<Stroke> {
   tab.set_frame_rate(4)
-  var beat = first_beat, sung = 0
+  var pace = first_beat(tweed), strokes = List<Stroke>()
   while lines_announced(tab) is some(lines) {
-    for in_verse in 0..4 * lines {
-      sung += 1
-      if in_verse < misses or sung == missed_beat {
-        wait(beat)
+    for in_verse in 1..=4 * lines {
+      beat = Beat { number: strokes.size + 1, in_verse }
+      if misses(beat) {
+        strokes.push(:miss)
+        wait(pace)
         continue
       }
 
       tab.key_down("space")
-      held = if leans() { 350ms } else { 50ms }
+      (stroke, held) = if leans(beat) { (Stroke.lean, 350ms) } else { (Stroke.tap, 50ms) }
+      strokes.push(stroke)
       wait(held)
       tab.key_up("space")
-      wait(beat - held)
+      wait(pace - held)
     }
 
-    beat = max(beat - 20ms, 640ms)
-    if lines_announced(tab) is not none { wait(4 * beat) }
+    pace = max(pace - 20ms, 640ms)
+    if lines_announced(tab) is not none { wait(4 * pace) }
   }
+
+  strokes
 }
 
 // Reads a heading such as "Verse 2: 6 lines".

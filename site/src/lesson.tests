@@ -1,21 +1,13 @@
 import test_tabs { BrowserTab, css, open_tab, wait }
 import ./helpers {
-  SilentSpeaker, lengths, patted_lengths, pitch_by_shade, play_out, shades, thump, wait_for_count,
+  SilentSpeaker, by_ear_switch, open_at_first_beat, open_page, patted_lengths, pitch_by_shade,
+  play_out, shades, spread, start_song, thump, wait_for_count,
 }
 import ./music/speaker { Speaker }
 
 with test_tabs, Speaker = SilentSpeaker {}
 
-const by_ear = "By ear alone, with no chalk marks"
 const no_best = "This was a lesson, so it saves no best."
-
-fn take_lesson(is_by_ear: Bool = false) -> BrowserTab {
-  tab = open_tab("/")
-  tab.set_frame_rate(20)
-  if is_by_ear { tab.click(by_ear) }
-  tab.click("Take a lesson")
-  tab
-}
 
 // Whether the table has its chalk marks and its shades, or else the lamp and one shade.
 fn has_chalk(tab: BrowserTab) -> Bool {
@@ -25,8 +17,7 @@ fn has_chalk(tab: BrowserTab) -> Bool {
 }
 
 test "a lesson is on a new cloth of the chosen tweed" {
-  tab = open_tab("/")
-  tab.click(css(".tweed", showing: "Minch"))
+  tab = open_page(tweed: :minch)
   offered = shades(tab)
   tab.click("Take a lesson")
   expect shades(tab) != offered and shades(tab)[0]?.starts_with("hsl(188") == true
@@ -34,7 +25,8 @@ test "a lesson is on a new cloth of the chosen tweed" {
 
 test "a lesson has pats throughout, and chalk until its second verse is counted in" {
   set_time_limit(120s)
-  tab = take_lesson(is_by_ear: each(false, true))
+  tab = open_page(is_by_ear: each(false, true))
+  tab.click("Take a lesson")
   woven = shades(tab).map(shade => 540 + pitch_by_shade(shade) / 16)
   wait_for_count()
   expect patted_lengths() == [woven.sum() / 12, woven[0], woven.sum() / 12, woven[1]]
@@ -60,22 +52,18 @@ test "a lesson has pats throughout, and chalk until its second verse is counted 
 test "a lesson's bolt is graded but saves no best, and the switch is left as it was" {
   set_time_limit(120s)
   is_by_ear = each(true, false)
-  tab = open_tab("/")
+  tab = open_page(tweed: :heather, is_by_ear: is_by_ear)
   tab.store(:local, "bests", `{"spreads": {"heather": 40}}`)
   saved = tab.stored(:local, "bests")
-  tab.click(css(".tweed", showing: "Heather"))
-  if is_by_ear { tab.click(by_ear) }
-  tab.click("Take a lesson")
-  wait(4 * 780ms + 240ms)
-  play_out(tab, () => patted_rise(), first_beat: 780ms)
+  start_song(tab, tweed: :heather, is_lesson: true)
+  play_out(tab, _ => patted_rise(), tweed: :heather)
 
-  waulked = lengths(tab, "waulked").sorted()
-  expect waulked[11] - waulked[0] < 40
+  expect spread(tab) < 40
   expect tab.is_visible(no_best) and tab.count(css(".stars")) == 1
   tab.click("Waulk another")
   expect tab.stored(:local, "bests") == saved
   expect tab.texts(css(".best")) == if is_by_ear { [] } else { ["best 40 mm"] }
-  expect tab.is_checked(by_ear) == is_by_ear and has_chalk(tab) != is_by_ear
+  expect tab.is_checked(by_ear_switch) == is_by_ear and has_chalk(tab) != is_by_ear
 }
 
 // Whether the pats before this beat rose. Its own have been sent, but not yet heard. A verse's last
@@ -87,27 +75,22 @@ fn patted_rise() -> Bool {
 
 test "starting over leaves a lesson, and the next song saves its best" {
   set_time_limit(120s)
-  tab = take_lesson(is_by_ear: true)
+  tab = open_page(is_by_ear: true)
+  tab.click("Take a lesson")
   tab.press("escape")
   wait(1500ms)
   tab.click("Start over")
-  expect tab.is_checked(by_ear) and not has_chalk(tab)
+  expect tab.is_checked(by_ear_switch) and not has_chalk(tab)
   tab.click("Take your seat")
   expect not has_chalk(tab)
   wait_for_count()
-  play_out(tab, () => true)
+  play_out(tab, _ => true)
   expect not tab.is_visible(no_best)
   tab.click("Waulk another")
   expect tab.count(css(".best")) == 1
 }
 
 fn remarks(tab: BrowserTab) -> List<Text> { tab.texts(css(".remark")) }
-
-fn lesson_at_first_beat() -> BrowserTab {
-  tab = take_lesson()
-  wait_for_count()
-  tab
-}
 
 fn expected_remark(excess: F64, is_lean: Bool) -> Text {
   if excess.abs() <= 3.0 { return "Either will do" }
@@ -117,7 +100,8 @@ fn expected_remark(excess: F64, is_lean: Bool) -> Text {
 
 test "each stroke gets the remark that its section called for, and the pad says what it did" {
   set_time_limit(120s)
-  tab = take_lesson()
+  tab = open_page()
+  tab.click("Take a lesson")
   var said = Set<Text>()
 
   // Each press comes a little early, while the shades are still as its beat began.
@@ -150,7 +134,7 @@ test "each stroke gets the remark that its section called for, and the pad says 
 
 test "a remark goes at the next press, even one off the beat, and at a miss or a pause" {
   way = each("press", "miss", "pause")
-  tab = lesson_at_first_beat()
+  tab = open_at_first_beat(is_lesson: true)
   tab.press("space")
   wait(500ms)
   expect remarks(tab).size == 1
@@ -166,7 +150,7 @@ test "a remark goes at the next press, even one off the beat, and at a miss or a
 }
 
 test "the stroke after a miss gets no remark, and the next one does" {
-  tab = lesson_at_first_beat()
+  tab = open_at_first_beat(is_lesson: true)
   wait(880ms)
   always(() => remarks(tab) == [], () => thump(tab, 80ms))
   thump(tab, 400ms)
@@ -174,7 +158,7 @@ test "the stroke after a miss gets no remark, and the next one does" {
 }
 
 test "a lean that's held to the end of its beat gets its remark, even with few frames" {
-  tab = lesson_at_first_beat()
+  tab = open_at_first_beat(is_lesson: true)
   tab.set_frame_rate(1)
   tab.key_down("space")
   wait(1100ms)
@@ -182,11 +166,7 @@ test "a lean that's held to the end of its beat gets its remark, even with few f
 }
 
 test "no other song has remarks" {
-  tab = open_tab("/")
-  tab.set_frame_rate(20)
-  if each(false, true) { tab.click(by_ear) }
-  tab.click("Take your seat")
-  wait_for_count()
+  tab = open_at_first_beat(is_by_ear: each(false, true))
   always(
     () => remarks(tab) == [],
     () => {
@@ -203,9 +183,7 @@ test "on a phone, a remark is legible, and covers neither the chalk nor the numb
   tab.resize(375, 667)
   (seat, lesson) = (tab.bounding_box("Take your seat"), tab.bounding_box("Take a lesson"))
   expect seat.y == lesson.y and not seat.overlaps(lesson)
-  tab.set_frame_rate(20)
-  tab.click("Take a lesson")
-  wait_for_count()
+  start_song(tab, is_lesson: true)
   tab.press("space")
   remark = tab.bounding_box(css(".remark"))
   expect tab.bounding_box(css(".remark text")).height >= 14.0

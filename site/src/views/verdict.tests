@@ -1,13 +1,11 @@
 import test_tabs { BrowserTab, css, open_tab, wait }
 import ../helpers {
-  SilentSpeaker, figure, lengths, mistakes, open_at_first_beat, play_out, players_pitches,
-  wait_for_count,
+  SilentSpeaker, by_ear_switch, figure, lengths, mistakes, open_at_first_beat, open_page, play_out,
+  players_pitches, sing_out, spread, start_song, wait_for_count,
 }
 import ../music/speaker { Speaker }
 
 with test_tabs, Speaker = SilentSpeaker {}
-
-fn range_of(numbers: [Int]) -> Int { numbers.sorted()[11] - numbers.sorted()[0] }
 
 // Whether the latest thump was bright for its time round. The whole cloth sinks as it goes, so the
 // earlier ones count as a little lower than they were.
@@ -20,22 +18,18 @@ fn rang_bright() -> Bool {
 test "a player who goes only by the sound ends up with an even bolt" {
   set_time_limit(120s)
   tab = open_at_first_beat()
-  var beats = 0, leans = 0
-  play_out(tab, () => {
-    is_bright = rang_bright()
-    beats += 1
-    if is_bright { leans += 1 }
-    is_bright
-  })
+  strokes = sing_out(tab, _ => rang_bright())
+  (beats, leans) = (strokes.size, strokes.count(stroke => stroke == :lean))
+  wait(3s)
 
   (woven, waulked) = (lengths(tab, "woven"), lengths(tab, "waulked"))
-  expect range_of(waulked) <= 14
+  expect spread(tab) <= 14
   expect tab.texts(css("h2")) == ["“Fit for a wedding.”"]
   expect tab.name_of(css(".stars")) == "5 out of 5"
   expect tab.attribute(css(".waulked .piece:last-of-type"), "transform")
     == "translate(0 {F64(waulked[..11].sum()) * 0.086})"
-  expect tab.texts(css(".spread strong")) == ["{range_of(waulked)} mm"]
-  expect tab.texts(css(".woven .caption")) == ["sections within {range_of(woven)} mm"]
+  expect tab.texts(css(".spread strong")) == ["{spread(tab)} mm"]
+  expect tab.texts(css(".woven .caption")) == ["sections within {spread(tab, bolt: "woven")} mm"]
   expect players_pitches()[0] == 16 * (woven[0] - 540)
 
   figures = tab.texts(css("dd"))
@@ -53,14 +47,9 @@ test "at every grade, the stars that were earned differ in shape from the rest" 
   set_time_limit(120s)
   (slips, earned) = each((0, 5), (3, 4), (5, 3), (7, 2), (16, 1))
   tab = open_at_first_beat()
-  var beats = 0
-  play_out(tab, () => {
-    beats += 1
-    rang_bright() and beats * 7 % 16 >= slips
-  })
+  play_out(tab, beat => rang_bright() and beat.number * 7 % 16 >= slips)
 
-  spread = range_of(lengths(tab, "waulked"))
-  expect earned == 1 + [50, 32, 22, 14].count(limit => spread <= limit)
+  expect earned == 1 + [50, 32, 22, 14].count(limit => spread(tab) <= limit)
   expect tab.name_of(css(".stars")) == "{earned} out of 5"
   var is_solid = List<Bool>()
   for star in tab.texts(css(".stars")).join("").chars { is_solid.push(star == '★') }
@@ -70,7 +59,7 @@ test "at every grade, the stars that were earned differ in shape from the rest" 
 test "the bolt can be heard from end to end, until another is begun" {
   set_time_limit(120s)
   tab = open_at_first_beat()
-  play_out(tab, () => true)
+  play_out(tab, _ => true)
   (woven, waulked) = (lengths(tab, "woven"), lengths(tab, "waulked"))
   in_song = players_pitches().size
 
@@ -93,7 +82,7 @@ fn lit(tab: BrowserTab) -> (List<Text>, List<Text>) {
 test "only the section that's being sounded is lit" {
   set_time_limit(120s)
   tab = open_at_first_beat()
-  play_out(tab, () => true)
+  play_out(tab, _ => true)
   tab.click("Hear it now")
   wait(100ms)
   expect lit(tab) == ([], ["1"])
@@ -114,7 +103,7 @@ test "what the chalk and the leader said at the start agrees with the tape" {
   tips = List.filled_by(12, n => tab.attribute(css(".mark:nth-of-type({n + 1})"), "y2"))
   slack_marks = tab.count(css(".mark.slack"))
   wait_for_count()
-  play_out(tab, () => true)
+  play_out(tab, _ => true)
 
   woven = lengths(tab, "woven")
   expect needed == ["{(woven.sum() - 7200 + 9) / 10} cm still to shrink"]
@@ -128,20 +117,16 @@ test "what the chalk and the leader said at the start agrees with the tape" {
 
 test "missed beats aren't counted as kept, and a bolt made by ear is recorded as that" {
   set_time_limit(120s)
-  tab = open_tab("/")
-  tab.click("By ear alone, with no chalk marks")
-  tab.click("Take your seat")
-  wait_for_count()
-  play_out(tab, () => true, misses: 1)
+  tab = open_at_first_beat(is_by_ear: true)
+  play_out(tab, _ => true, misses: beat => beat.in_verse == 1)
 
-  (figures, kept) = (tab.texts(css("dd")), players_pitches().size)
-  verses = figures[4].split(',').list().size
-  expect figures[2] == "{kept} of {kept + verses}"
+  kept = players_pitches().size
+  expect figure(tab, "Beats kept") == "{kept} of {kept + verse_count(tab)}"
 
-  spread = range_of(lengths(tab, "waulked"))
+  best = spread(tab)
   tab.click("Waulk another")
-  expect tab.texts(css(".best")) == ["best {spread} mm"]
-  tab.click("By ear alone, with no chalk marks")
+  expect tab.texts(css(".best")) == ["best {best} mm"]
+  tab.click(by_ear_switch)
   expect tab.texts(css(".best")) == []
 }
 
@@ -154,7 +139,7 @@ test "the advice gives the limit of the next grade up" {
 test "leaning on every beat makes only one kind of mistake, and the counts add up" {
   set_time_limit(120s)
   tab = open_at_first_beat()
-  play_out(tab, () => true)
+  play_out(tab, _ => true)
   for bolt in ["woven", "waulked"] {
     expect tab.texts(css(".{bolt} .number")).join(" ") == "1 2 3 4 5 6 7 8 9 10 11 12"
   }
@@ -180,11 +165,7 @@ test "on a phone, the numbers, the lengths, the counts and their key are legible
   set_time_limit(240s)
   tab = open_at_first_beat()
   tab.resize(375, 667)
-  var beats = 0
-  play_out(tab, () => {
-    beats += 1
-    beats % 5 != 0
-  })
+  play_out(tab, beat => beat.number % 5 != 0)
 
   expect mistakes(tab).any(signs => signs.size == 2)
   boxes = tab.bounding_boxes(css(".number, .length, .mistakes text, .key, .caption, .tape"))
@@ -198,20 +179,7 @@ test "on a phone, the numbers, the lengths, the counts and their key are legible
   expect not tab.overflows_horizontally(css("html"))
 }
 
-// Plays a song, leaning on the beats that `leans` picks, and returns how many verses it took.
-fn verses_after(tab: BrowserTab, button: Str, leans: fn(Int) -> Bool) -> Int {
-  tab.resize(1280, 800)
-  tab.set_frame_rate(20)
-  tab.click(button)
-  wait_for_count()
-  var beats = 0
-  play_out(tab, () => {
-    beats += 1
-    leans(beats)
-  })
-
-  figure(tab, "Lines in each verse").split(',').list().size
-}
+fn verse_count(tab: BrowserTab) -> Int { figure(tab, "Lines in each verse").split(',').list().size }
 
 fn expect_buttons_in_view(tab: BrowserTab, width: F64, height: F64) {
   (again, another) = (tab.bounding_box("Try this cloth again"), tab.bounding_box("Waulk another"))
@@ -237,18 +205,24 @@ fn expect_buttons_in_reach(tab: BrowserTab) {
 
 test "both buttons are in view on a laptop and in reach on a phone, after a lesson and another try" {
   set_time_limit(960s)
-  tab = open_tab("/")
-  expect verses_after(tab, "Take a lesson", beat => beat % 5 < 2) == 6
-  expect_buttons_in_reach(tab)
-  tab.click("Try this cloth again")
-  expect verses_after(tab, "Take your seat", beat => beat % 5 < 2) == 6
-  expect_buttons_in_reach(tab)
+  tab = open_page()
+  for is_lesson in [true, false] {
+    if not is_lesson { tab.click("Try this cloth again") }
+    tab.resize(1280, 800)
+    start_song(tab, is_lesson: is_lesson)
+    play_out(tab, beat => beat.number % 5 < 2)
+    expect verse_count(tab) == 6
+    expect_buttons_in_reach(tab)
+  }
 }
 
 test "both buttons are still in view after a lesson of eight verses" {
   set_time_limit(960s)
-  tab = open_tab("/")
-  expect verses_after(tab, "Take a lesson", beat => beat % 8 == 0) == 8
+  tab = open_page()
+  tab.resize(1280, 800)
+  start_song(tab, is_lesson: true)
+  play_out(tab, beat => beat.number % 8 == 0)
+  expect verse_count(tab) == 8
   expect_buttons_in_reach(tab)
 }
 
@@ -256,7 +230,7 @@ test "a double click on \"Try this cloth again\" doesn't lose the cloth" {
   set_time_limit(240s)
   (width, height) = each((1280, 800), (375, 667))
   tab = open_at_first_beat()
-  play_out(tab, () => true)
+  play_out(tab, _ => true)
   tab.resize(width, height)
   tab.scroll_by(css("h1"), 0.0, 2000.0)
   tab.hover("Try this cloth again")

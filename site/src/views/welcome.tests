@@ -1,11 +1,12 @@
 import test_tabs { BrowserTab, css, open_tab, wait }
-import ../helpers { SilentSpeaker, heard, pitch_by_shade, players_pitches, shades }
+import ../helpers {
+  SilentSpeaker, by_ear_switch, heard, open_page, pitch_by_shade, players_pitches, shades,
+  start_song, thump, tweed_button,
+}
 import ../music/speaker { Speaker }
 import ../rules/tweed { Tweed }
 
 with test_tabs, Speaker = SilentSpeaker {}
-
-const by_ear = "By ear alone, with no chalk marks"
 
 test "slack and tight cloth can be heard before the song" {
   tab = open_tab("/")
@@ -15,11 +16,9 @@ test "slack and tight cloth can be heard before the song" {
 }
 
 test "the quick tweed is counted in at its own pace" {
-  tab = open_tab("/")
-  tab.click(css(".tweed", showing: "Minch"))
+  tab = open_page(tweed: :minch)
   expect tab.texts(css("[aria-pressed=true] span")) == ["Minch"]
-  tab.click("Take your seat")
-  wait(4 * 700ms + 240ms)
+  start_song(tab, tweed: :minch)
   tab.press("space")
   expect tab.is_visible("Tapped")
 }
@@ -29,26 +28,25 @@ fn shade_count(tab: BrowserTab) -> Int { Set.of(shades(tab)).size }
 test "each cloth that's offered is a new one" {
   tab = open_tab("/")
   first = shades(tab)
-  tab.click(css(".tweed", showing: "Crotal"))
+  tab.click(tweed_button(:crotal))
   expect shades(tab) != first
 }
 
 test "by ear, nothing shows which sections are slack" {
   tab = open_tab("/")
   expect tab.count(css(".mark")) == 12 and shade_count(tab) > 1
-  tab.click(by_ear)
+  tab.click(by_ear_switch)
   expect tab.count(css(".mark")) == 0 and shade_count(tab) == 1
 }
 
 test "turning on \"By ear alone\" brings a new cloth of the same tweed, which turning it off shows" {
-  tab = open_tab("/")
-  tab.click(css(".tweed", showing: "Heather"))
+  tab = open_page(tweed: :heather)
   var seen: List<List<Text?>> = [shades(tab)]
   for _ in 0..2 {
-    tab.click(by_ear)
+    tab.click(by_ear_switch)
     expect tab.texts(css("[aria-pressed=true] span")) == ["Heather"]
     tab.click("Slack rings")
-    tab.click(by_ear)
+    tab.click(by_ear_switch)
     expect tab.count(css(".mark")) == 12 and not seen.has(shades(tab))
     seen.push(shades(tab))
 
@@ -59,13 +57,11 @@ test "turning on \"By ear alone\" brings a new cloth of the same tweed, which tu
 }
 
 test "a reload goes back to Crotal, with chalk" {
-  tab = open_tab("/")
-  tab.click(css(".tweed", showing: "Minch"))
-  tab.click(by_ear)
-  expect tab.is_checked(by_ear) and tab.count(css(".mark")) == 0
+  tab = open_page(tweed: :minch, is_by_ear: true)
+  expect tab.is_checked(by_ear_switch) and tab.count(css(".mark")) == 0
   tab.reload()
   expect tab.texts(css("[aria-pressed=true] span")) == ["Crotal"]
-  expect not tab.is_checked(by_ear) and tab.count(css(".mark")) == 12
+  expect not tab.is_checked(by_ear_switch) and tab.count(css(".mark")) == 12
 }
 
 type Step = switch | choose(Tweed) | start_over | lesson | reload
@@ -74,8 +70,8 @@ type Steps = List<Step> where it.size <= 6
 // Adds each cloth that comes on show to `seen`.
 fn take_step(tab: BrowserTab, step: Step, edit seen: List<List<Text?>>) {
   match step {
-    :switch => tab.click(by_ear)
-    :choose(tweed) => tab.click(css(".tweed", showing: tweed.called))
+    :switch => tab.click(by_ear_switch)
+    :choose(tweed) => tab.click(tweed_button(tweed))
     :reload => tab.reload()
     :start_over | :lesson => {
       tab.click(if step == :lesson { "Take a lesson" } else { "Take your seat" })
@@ -98,7 +94,7 @@ test "a cloth that's played by ear has never been on show, and any other has" (
   tab = open_tab("/")
   var seen: List<List<Text?>> = [shades(tab)]
   for step in steps { take_step(tab, step, edit seen) }
-  if tab.is_checked(by_ear) != is_by_ear { tab.click(by_ear) }
+  if tab.is_checked(by_ear_switch) != is_by_ear { tab.click(by_ear_switch) }
   tab.set_frame_rate(2)
   tab.click("Take your seat")
   seen.push(shades(tab))
