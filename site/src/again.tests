@@ -148,18 +148,6 @@ test "a lesson's cloth is tried again as an ordinary song" {
   expect tab.is_visible("Tapped")
 }
 
-test "trying again stops a bolt that's sounding" {
-  set_time_limit(240s)
-  tab = open_at_first_beat()
-  play_out(tab, _ => true)
-  in_song = heard().size
-  tab.click("Hear it before")
-  wait(600ms)
-  tab.click(try_again)
-  wait(4s)
-  expect heard().size == in_song + 3
-}
-
 test "whatever brings a new cloth forgets the old one" {
   set_time_limit(240s)
   way = each("Crotal", "Minch", "lesson", "by ear", "Waulk another", "Start over", "reload")

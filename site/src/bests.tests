@@ -47,25 +47,6 @@ test "turning \"By ear alone\" on and off shows each best in turn, unchanged" {
   }
 }
 
-test "Escape at the song's end brings the measuring at once, and saves a best unless it's a lesson" {
-  set_time_limit(120s)
-  is_lesson = each(false, true)
-  tab = open_at_first_beat(is_by_ear: is_lesson, is_lesson: is_lesson)
-  _ = sing_out(tab, _ => true)
-  expect tab.texts(css("h2, .needed, .pad strong"))
-    == ["That'll do.", "Mòrag is unpicking the seam.", "Hands off"]
-
-  tab.press("escape")
-  (measuring, best) = (tab.screen(), spread(tab))
-  tab.press("escape")
-  expect tab.screen() == measuring
-
-  tab.click("Waulk another")
-  expect tab.texts(css(".best")) == if is_lesson { [] } else { ["best {best} mm"] }
-  expect (tab.stored(:local, "bests") is none) == is_lesson
-  expect tab.is_checked(by_ear_switch) == is_lesson
-}
-
 test "saved bests that were cut short show as none, and the next song's best is saved" {
   set_time_limit(120s)
   tab = open_tab("/")

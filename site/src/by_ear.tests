@@ -1,6 +1,6 @@
 // Playing by the pats.
 import random
-import test_tabs { css, open_tab, wait }
+import test_tabs { css, wait }
 import ./helpers {
   SilentSpeaker, figure, heard, mistakes, open_at_first_beat, open_page, patted_lengths,
   players_pitches, thump,
@@ -9,10 +9,6 @@ import ./music/speaker { Speaker }
 import ./rules/tweed { Tweed }
 
 with test_tabs, Speaker = SilentSpeaker {}
-
-test "the first screen says what the pats mean" {
-  expect open_tab("/").has_text(css("dl"), "A rising pair means slack.")
-}
 
 test "a song with chalk has no pats" {
   tab = open_at_first_beat()

@@ -115,7 +115,7 @@ test "the syllables wait for the beat to be heard" {
 
 const late = "Your sound is arriving late. Follow the ring, or try a speaker or wired headphones."
 
-test "only a delay of over 400 ms is warned of, while the song is playing or paused" {
+test "in a count or a pause, only a delay of over 400 ms is warned of, and none on the first screen" {
   delay = each(0, 200, 400, 401, 500)
   Headphones.set_delay(delay)
   tab = open_page(tweed: :minch)

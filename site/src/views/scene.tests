@@ -61,3 +61,20 @@ test "the ring closes on the player's section as the beat lands" {
 
   expect radii[0] > 65.0 and 45.0 < radii[1] < 55.0 and radii[2] < 30.0
 }
+
+test "the cloth lies on the table with its sections in order" {
+  tab = open_tab("/")
+  expect tab.texts(css(".tag")).join(" ") == "1 2 3 4 5 6 7 8 9 10 11 12"
+
+  // The second section and its number wait on the player's right.
+  expect tab.attribute(css(".piece:nth-of-type(2)"), "transform") == "rotate(-30)"
+  expect tab.texts(css(`.tag[transform^="rotate(-30)"]`)) == ["2"]
+}
+
+test "the chalk picks out the section that's in the player's hands" {
+  tab = open_at_first_beat()
+  for _ in 0..2 { thump(tab, 80ms) }
+  wait(60ms)
+  expect tab.texts(css(".gauge .in-hand")) == ["3"]
+  expect tab.texts(css(`.tag[transform^="rotate(0)"]`)) == ["3"]
+}

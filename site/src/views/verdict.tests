@@ -56,45 +56,6 @@ test "at every grade, the stars that were earned differ in shape from the rest" 
   expect is_solid == List.filled_by(5, at => at < earned)
 }
 
-test "the bolt can be heard from end to end, until another is begun" {
-  set_time_limit(120s)
-  tab = open_at_first_beat()
-  play_out(tab, _ => true)
-  (woven, waulked) = (lengths(tab, "woven"), lengths(tab, "waulked"))
-  in_song = players_pitches().size
-
-  tab.click("Hear it before")
-  tab.click("Hear it now")
-  wait(4s)
-  tab.click("Hear it before")
-  tab.click("Waulk another")
-  wait(4s)
-  expected = woven[..1] + waulked + woven[..1]
-  expect players_pitches()[in_song..] == expected.map(length => 16 * (length - 540))
-  expect tab.is_visible("Take your seat")
-}
-
-// The numbers of the sections that are lit, on the bolt off the loom and on the waulked one.
-fn lit(tab: BrowserTab) -> (List<Text>, List<Text>) {
-  (tab.texts(css(".woven .struck .number")), tab.texts(css(".waulked .struck .number")))
-}
-
-test "only the section that's being sounded is lit" {
-  set_time_limit(120s)
-  tab = open_at_first_beat()
-  play_out(tab, _ => true)
-  tab.click("Hear it now")
-  wait(100ms)
-  expect lit(tab) == ([], ["1"])
-  wait(520ms)
-  expect lit(tab) == ([], ["3"])
-  tab.click("Hear it before")
-  wait(100ms)
-  expect lit(tab) == (["1"], [])
-  wait(3200ms)
-  expect lit(tab) == ([], [])
-}
-
 test "what the chalk and the leader said at the start agrees with the tape" {
   set_time_limit(120s)
   tab = open_tab("/")

@@ -107,3 +107,7 @@ test "a cloth that's played by ear has never been on show, and any other has" (
   expect was_seen != is_by_ear
   expect tab.count(css(".mark")) == if is_by_ear { 0 } else { 12 }
 }
+
+test "the first screen says what the pats mean" {
+  expect open_tab("/").has_text(css("dl"), "A rising pair means slack.")
+}

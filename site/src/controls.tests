@@ -1,4 +1,4 @@
-// Thumping with Space and Enter, wherever the focus is.
+// The keys, the mouse and fingers, wherever the focus is.
 import test_tabs { BrowserTab, css, open_tab, wait }
 import ./helpers {
   SilentSpeaker, open_at_first_beat, players_pitches, shades, thump, turn, wait_for_count,
@@ -128,4 +128,58 @@ test "a second Escape leaves the song paused, and Space then carries on with no 
   tab.press("space")
   expect tab.texts(css(".pad strong")) == ["Ready… 1"] and players_pitches().size == 1
   always(() => tab.attribute(css(".cloth"), "transform") == "rotate(30)", () => wait_for_count())
+}
+
+test "Space thumps even while Pause has the focus, and Enter works on the pad" {
+  tab = open_at_first_beat()
+  tab.press_in("Thump", "enter")
+  wait(880ms)
+  tab.focus("Pause")
+  thump(tab, 80ms)
+  expect turn(tab) == "rotate(60)" and tab.is_enabled("Pause")
+}
+
+test "a key that repeats keeps only one beat" {
+  held = each("space", "enter")
+  tab = open_at_first_beat()
+  tab.key_down(held)
+  for _ in 0..3 {
+    wait(880ms)
+    tab.key_repeat(held)
+  }
+
+  expect turn(tab) == "rotate(30)"
+}
+
+test "the mouse taps and leans, and its other button does neither" {
+  tab = open_at_first_beat()
+  for (held, words) in [(80ms, "Tapped"), (400ms, "Leaned")] {
+    tab.hover(css(".scene"))
+    tab.pointer_down()
+    wait(held)
+    tab.pointer_up()
+    wait(880ms - held)
+    expect tab.is_visible(words)
+  }
+
+  tab.right_click(css(".scene"))
+  wait(880ms)
+  expect turn(tab) == "rotate(60)"
+}
+
+test "a second finger doesn't cut a lean short" {
+  tab = open_at_first_beat()
+  tab.finger_down(css(".scene"), 0.0, 0.0)
+  tab.finger_down("Thump", 30.0, 30.0, finger: 2)
+  tab.finger_up(finger: 2)
+  wait(400ms)
+  expect tab.is_visible("Leaned")
+}
+
+test "a touch that's interrupted is a tap" {
+  tab = open_at_first_beat()
+  tab.finger_down("Thump", 30.0, 30.0)
+  tab.cancel_touch()
+  wait(400ms)
+  expect tab.is_visible("Tapped")
 }
