@@ -2,7 +2,7 @@
 // Looks at the built page in both contrast themes. Each test goes on from the one before.
 import assert from "node:assert/strict";
 import { after, test } from "node:test";
-import { openViewer } from "./viewer.mjs";
+import { openViewer } from "./helpers/viewer.mjs";
 
 const { call, picture, words, close } = await openViewer(process.env.SITE);
 after(close);

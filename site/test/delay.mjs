@@ -3,13 +3,12 @@
 // when it's sent, plus the device's delay. Times are in milliseconds.
 import assert from "node:assert/strict";
 import { after, test } from "node:test";
-import { onsets, openRecorder } from "./recorder.mjs";
+import { onsets } from "./helpers/listening.mjs";
+import { openRecorder } from "./helpers/recorder.mjs";
+import { press, takeSeat, verdicts } from "./helpers/steps.mjs";
 
 const { record, close } = await openRecorder(process.env.SITE);
 after(close);
-
-const takeSeat = { at: 0, click: "Take your seat" };
-const press = (at, held = 0) => [{ at, down: " " }, { at: at + held, up: " " }];
 
 // Listens to a count that starts at `from`, on a device whose delay has settled at `delay`. It gives
 // the last three knocks as they're heard, and when they lead the ear to expect each sung beat.
@@ -25,9 +24,6 @@ async function verdictOfTap(take, at) {
   return (await record({ ...take, steps, ms: at + 50, hasSamples: false })).pad;
 }
 
-const verdicts = [
-  [-200, "Too early"], [-110, "Tapped"], [0, "Tapped"], [110, "Tapped"], [180, "Too late"],
-];
 for (const latencyMs of [400, 300]) {
   test(`with a delay of ${latencyMs}, a tap is judged by the beat that's heard`, async () => {
     const take = { steps: [takeSeat], latencyMs };

@@ -4,24 +4,22 @@
 // Times are in milliseconds.
 import assert from "node:assert/strict";
 import { after, test } from "node:test";
-import { onsets, openRecorder } from "./recorder.mjs";
+import { difference, energy, onsets, part, peak } from "./helpers/listening.mjs";
+import { openRecorder } from "./helpers/recorder.mjs";
+import { landing, takeSeat } from "./helpers/steps.mjs";
 
 const { record, close } = await openRecorder(process.env.SITE);
 after(close);
 
 // Turning this on brings a new cloth, and turning it off keeps that one.
 const toggle = { at: 0, click: "By ear alone" };
-const takeSeat = { at: 0, click: "Take your seat" };
 
-const patMs = 120;
-const part = (sound, from, ms) =>
-  sound.left.subarray((from * sound.rate) / 1000, ((from + ms) * sound.rate) / 1000);
-const peak = (samples) => samples.reduce((most, sample) => Math.max(most, Math.abs(sample)), 0);
-const energy = (samples) => samples.reduce((sum, sample) => sum + sample * sample, 0);
+// The samples of the pat at this time, on the left.
+const patAt = (sound, time) => part(sound, "left", time, time + 120);
 
 // The length of cloth whose note and first two overtones are strongest in the pat at this time.
 function heardLength(sound, time) {
-  const samples = part(sound, time, patMs)
+  const samples = patAt(sound, time)
     .map((sample, at, all) => sample * Math.sin((Math.PI * at) / all.length))
     .filter((_, at) => at % 8 === 0);
 
@@ -62,9 +60,7 @@ for (const { tweed, latencyMs, offsets, blurMm } of songs) {
   test(`the pats of a whole song on ${tweed}, with a delay of ${latencyMs}`, async (song) => {
     const byEar = await play([toggle]);
     const withChalk = await play([toggle, toggle]);
-    const [left, right] = ["left", "right"].map((side) =>
-      byEar[side].map((sample, at) => sample - withChalk[side][at]));
-    const pats = { rate: byEar.rate, left, right };
+    const pats = difference(byEar, withChalk);
     const times = onsets(pats, 0.08, 150);
 
     await song.test("leave the song as it was, with one pair for each sung beat", () => {
@@ -90,27 +86,30 @@ for (const { tweed, latencyMs, offsets, blurMm } of songs) {
     });
 
     await song.test("come from the center, and don't clip", () => {
-      const inRight = { ...pats, left: right };
       const balances = times.map((time) =>
-        energy(part(pats, time, 20)) / energy(part(inRight, time, 20)));
+        energy(part(pats, "left", time, time + 20)) / energy(part(pats, "right", time, time + 20)));
       assert.deepEqual(balances.filter((balance) => balance < 0.7 || balance > 1.4), []);
       assert(peak(byEar.left) < 1 && peak(byEar.right) < 1);
     });
 
     if (latencyMs > 0) return;
     await song.test("are softer than the player's thump, and louder than the singing", () => {
-      const loudestPat = Math.max(...times.map((time) => peak(part(pats, time, patMs))));
-      assert(byEar.presses.every((time) => peak(part(byEar, time, 50)) > loudestPat));
-      const isMasked = (time) =>
-        energy(part(pats, time, patMs)) <= energy(part(withChalk, time, patMs));
+      const loudestPat = Math.max(...times.map((time) => peak(patAt(pats, time))));
+      const thumps = byEar.presses.map((time) => peak(part(byEar, "left", time, time + 50)));
+      assert(thumps.every((thump) => thump > loudestPat));
+      const isMasked = (time) => energy(patAt(pats, time)) <= energy(patAt(withChalk, time));
       assert.deepEqual(times.filter(isMasked), []);
     });
   });
 }
 
 test("a pause between a beat and its pats silences them", async () => {
-  const beat = 220 + 3 * 880;
-  const play = (steps) => record({ steps: [toggle, takeSeat, ...steps], ms: beat + 900 });
-  assert(peak(part(await play([]), beat + 440, 400)) > 0.15);
-  assert(peak(part(await play([{ at: beat + 250, down: "Escape" }]), beat + 440, 400)) < 0.002);
+  const beat = landing(3);
+  async function peakOfPats(steps) {
+    const sound = await record({ steps: [toggle, takeSeat, ...steps], ms: beat + 900 });
+    return peak(part(sound, "left", beat + 440, beat + 840));
+  }
+
+  assert((await peakOfPats([])) > 0.15);
+  assert((await peakOfPats([{ at: beat + 250, down: "Escape" }])) < 0.002);
 });

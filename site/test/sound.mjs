@@ -3,21 +3,12 @@
 // what checks speaker.stet's use of Web Audio. Times are in milliseconds.
 import assert from "node:assert/strict";
 import { after, test } from "node:test";
-import { onsets, openRecorder } from "./recorder.mjs";
+import { difference, onsets, part, peak, peakOfBothSides, sides } from "./helpers/listening.mjs";
+import { openRecorder } from "./helpers/recorder.mjs";
+import { landing, press, takeSeat, verdicts } from "./helpers/steps.mjs";
 
 const { record, close } = await openRecorder(process.env.SITE);
 after(close);
-
-// Crotal's first beats last 880 ms and land after 220. The first four are the count.
-const landing = (beat) => 220 + 880 * beat;
-const takeSeat = { at: 0, click: "Take your seat" };
-
-const part = (sound, side, from, to) =>
-  sound[side].slice((from * sound.rate) / 1000, (to * sound.rate) / 1000);
-
-const peak = (sound, from, to) =>
-  [...part(sound, "left", from, to), ...part(sound, "right", from, to)]
-    .reduce((most, sample) => Math.max(most, Math.abs(sample)), 0);
 
 // The game's clock starts on the frame after a click, and the limiter delays a sound by 6 ms.
 function assertHeardAt(heard, times) {
@@ -39,12 +30,11 @@ for (const latencyMs of [undefined, 0, 100]) {
   });
 }
 
-const offsets = [[-200, "Too early"], [-110, "Tapped"], [110, "Tapped"], [180, "Too late"]];
-for (const [offset, verdict] of offsets) {
+for (const [offset, verdict] of verdicts) {
   test(`a press ${offset} ms from the beat that's heard is "${verdict}"`, async () => {
     const count = onsets(await record({ steps: [takeSeat], ms: 3500 }), 0.1);
     const at = count[3] + (count[3] - count[2]) + offset;
-    const sound = await record({ steps: [takeSeat, { at, down: " " }, { at, up: " " }], ms: 4200 });
+    const sound = await record({ steps: [takeSeat, ...press(at)], ms: 4200 });
     assert.equal(sound.pad, verdict);
   });
 }
@@ -53,8 +43,7 @@ test("a press is timed by when it's made and let go, even while no frames come",
   const steps = [
     takeSeat,
     { at: landing(4) - 200, frames: false },
-    { at: landing(4), down: " " },
-    { at: landing(4) + 320, up: " " },
+    ...press(landing(4), 320),
     { at: landing(4) + 400, frames: true },
   ];
   assert.equal((await record({ steps, ms: 4200 })).pad, "Leaned");
@@ -81,9 +70,9 @@ test("a lean that isn't known until it's let go squeezes out water then", async 
     return record({ steps: [takeSeat, ...keys], ms: 4300 });
   };
   const [tap, lean] = [await holdFor(200), await holdFor(320)];
-  const left = lean.left.map((sample, index) => sample - tap.left[index]);
-  const squeeze = { rate: lean.rate, left, right: [] };
-  assert(peak(squeeze, 0, at + 320) < 0.001 && peak(squeeze, at + 320, at + 420) > 0.1);
+  const squeeze = difference(lean, tap);
+  assert(peak(part(squeeze, "left", 0, at + 320)) < 0.001);
+  assert(peak(part(squeeze, "left", at + 320, at + 420)) > 0.1);
 });
 
 // Each beat of the first verse has another mix of a press's time, its length and the two delays.
@@ -109,7 +98,8 @@ test("a press is judged by when it was made, however long it takes to reach the 
 test("a thump is heard as soon as it's given, over the leader's humming", async () => {
   const sound = await record({ steps: [takeSeat, { at: 640, down: " " }], ms: 1000 });
   assertHeardAt(onsets(sound, 0.1), [landing(0), 640]);
-  assert(peak(sound, 400, 640) > 0.01 && peak(sound, 640, 700) > 10 * peak(sound, 400, 640));
+  const [humming, thump] = [peakOfBothSides(sound, 400, 640), peakOfBothSides(sound, 640, 700)];
+  assert(humming > 0.01 && thump > 10 * humming);
 });
 
 test("a finished section sounds the D below middle C", async () => {
@@ -123,7 +113,7 @@ test("a finished section sounds the D below middle C", async () => {
 test("the page's first sound is about as loud as any later one", async () => {
   const steps = [0, 1200].map((at) => ({ at, click: "Slack rings" }));
   const sound = await record({ steps, ms: 2000 });
-  const [first, second] = [peak(sound, 0, 1200), peak(sound, 1200, 2000)];
+  const [first, second] = [peakOfBothSides(sound, 0, 1200), peakOfBothSides(sound, 1200, 2000)];
   assert(first > 0.7 * second, `they peak at ${first} and ${second}`);
 });
 
@@ -131,9 +121,9 @@ for (const [cause, step] of [["Escape", { down: "Escape" }], ["leaving", { tell:
   test(`${cause} silences what's being sung, and what's waiting to be`, async () => {
     const at = landing(1) - 150;
     const sound = await record({ steps: [takeSeat, { at, ...step }], ms: 3000 });
-    assert(peak(sound, at - 100, at) > 0.01, "the leader was humming");
-    assert(peak(sound, at + 150, 3000) < 0.002, "only the room's echo is left");
-    assert(peak(sound, at + 1000, 3000) < 1e-6, "the echo has died away");
+    assert(peakOfBothSides(sound, at - 100, at) > 0.01, "the leader was humming");
+    assert(peakOfBothSides(sound, at + 150, 3000) < 0.002, "only the room's echo is left");
+    assert(peakOfBothSides(sound, at + 1000, 3000) < 1e-6, "the echo has died away");
   });
 }
 
@@ -153,7 +143,7 @@ test("Peigi hums on the left, and Kirsty on the right", async () => {
   const sound = await record({ steps: [takeSeat], ms: 6000 });
   const [peigi, kirsty] = [220, 147].map((note) => {
     const near = [-3, -2, -1, 0, 1, 2, 3].map((off) => note + off);
-    const [left, right] = ["left", "right"].map((side) => {
+    const [left, right] = sides.map((side) => {
       const samples = part(sound, side, 4000, 6000);
       return Math.hypot(...near.map((hertz) => strength(samples, sound.rate, hertz)));
     });
@@ -164,11 +154,10 @@ test("Peigi hums on the left, and Kirsty on the right", async () => {
 
 test("leaning through a line and its refrain never clips", async () => {
   const steps = [takeSeat];
-  for (let beat = 4; beat < 12; beat++) {
-    steps.push({ at: landing(beat), down: " " }, { at: landing(beat) + 400, up: " " });
-  }
+  for (let beat = 4; beat < 12; beat++) steps.push(...press(landing(beat), 400));
 
   const sound = await record({ steps, ms: 10_500 });
   assert.equal(sound.pad, "Leaned");
-  assert(0.5 < peak(sound, 0, 10_500) && peak(sound, 0, 10_500) < 1);
+  const loudest = peakOfBothSides(sound, 0, 10_500);
+  assert(0.5 < loudest && loudest < 1);
 });

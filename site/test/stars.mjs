@@ -2,7 +2,7 @@
 // Finishes songs on the built page, and counts the stars in pictures that have no color.
 import assert from "node:assert/strict";
 import { after, test } from "node:test";
-import { openViewer } from "./viewer.mjs";
+import { openViewer } from "./helpers/viewer.mjs";
 
 const { call, picture, close } = await openViewer(process.env.SITE);
 after(close);

@@ -16,14 +16,3 @@ export async function openRecorder(site) {
 
   return { record, close };
 }
-
-// When each sound in a recording that's louder than `level` begins, in milliseconds. No sound
-// may stay that loud for more than `longestMs`.
-export function onsets(sound, level, longestMs = 100) {
-  const times = [];
-  sound.left.forEach((sample, at) => {
-    const time = (1000 * at) / sound.rate;
-    if (Math.abs(sample) > level && time > (times.at(-1) ?? -Infinity) + longestMs) times.push(time);
-  });
-  return times;
-}

@@ -69,9 +69,9 @@ function startChromium(profile) {
   return { child, send, events };
 }
 
-// Each tab runs `scripts`, which are files in this folder, ahead of the page's own.
+// Each tab runs `scripts`, which are files in in_page/, ahead of the page's own.
 export async function openChromium(site, scripts) {
-  const read = (name) => readFile(new URL(name, import.meta.url), "utf8");
+  const read = (name) => readFile(new URL(`../in_page/${name}`, import.meta.url), "utf8");
   const sources = await Promise.all(scripts.map(read));
   const server = await serve(site);
   const profile = await mkdtemp(join(tmpdir(), "tweed-"));
