@@ -8,7 +8,7 @@ const { call, picture, words, close } = await openViewer(process.env.SITE);
 after(close);
 
 const themes = ["dark", "light"];
-const click = (label) => call("step", { click: label });
+const click = (label) => call("player.take", { click: label });
 
 // Checks every word that isn't covered. Each of `wanted` is the start of some that have to show.
 async function expectLegible(wanted) {
@@ -38,15 +38,15 @@ test("every word of a count can be read", async () => {
 
 test("every word of a pause can be read, with the sentence about late sound", async () => {
   await click("Pause");
-  await call("step", { latencyMs: 500 });
-  await call("pass", 250);
+  await call("player.take", { latencyMs: 500 });
+  await call("player.wait", 250);
   await expectLegible(["The circle waits for you", "Carry on", "Your sound is arriving late"]);
 });
 
 test("in a verse's second line, the lines that are sung, being sung and to come differ", async () => {
-  await call("step", { latencyMs: 0 });
-  await call("start", "Carry on", 780);
-  await call("keep", { beats: 5 });
+  await call("player.take", { latencyMs: 0 });
+  await call("player.start", "Carry on", 780);
+  await call("player.keepTime", { beats: 5 });
   await expectLooks(".lines span", "bcaaaaaa");
 });
 
@@ -59,13 +59,13 @@ test("every word of the singing can be read", async () => {
 });
 
 test("every word of the song's end can be read", async () => {
-  await call("keep", { followsChalk: true, beats: 20 });
-  await call("keep", {});
+  await call("player.keepTime", { followsChalk: true, beats: 20 });
+  await call("player.keepTime");
   await expectLegible(["That'll do.", "Hands off"]);
 });
 
 test("every word of the measuring can be read, while a bolt is sounding", async () => {
-  await call("measure");
+  await call("player.measure");
   await click("Hear it now");
   const key = ["▼ Leans on tight cloth", "● Taps on slack cloth"];
   await expectLegible(["Off the loom", "Waulked", "sections within", "Mòrag's mark", ...key]);
@@ -94,9 +94,9 @@ test("every word can be read by ear", async () => {
 });
 
 test("every word of a lesson can be read, with either kind of remark", async () => {
-  await call("start", "Take a lesson", 880);
-  await call("keep", { followsChalk: true, beats: 1 });
+  await call("player.start", "Take a lesson", 880);
+  await call("player.keepTime", { followsChalk: true, beats: 1 });
   await expectLegible(["Yes, "]);
-  await call("keep", { beats: 3 });
+  await call("player.keepTime", { beats: 3 });
   await expectLegible(["No, "]);
 });

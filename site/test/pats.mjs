@@ -45,16 +45,18 @@ function heardLength(sound, time) {
   return 540 + strengths.indexOf(Math.max(...strengths));
 }
 
-// With a delay of 400, the player's own thump lags on to the first pat, and blurs its pitch.
+// `pace` is how long the first beat lasts, and when it lands. With a delay of 400, the player's own
+// thump lags on to the first pat, and blurs its pitch.
 const songs = [
-  { tweed: "Crotal", latencyMs: 0, offsets: [440, 660], blurMm: 1 },
-  { tweed: "Minch", latencyMs: 400, offsets: [425, 638], blurMm: 3 },
+  { tweed: "Crotal", latencyMs: 0, pace: [880, 220], offsets: [440, 660], blurMm: 1 },
+  { tweed: "Minch", latencyMs: 400, pace: [700, 430], offsets: [425, 638], blurMm: 3 },
 ];
 
-for (const { tweed, latencyMs, offsets, blurMm } of songs) {
+for (const { tweed, latencyMs, pace: [firstBeatMs, landingMs], offsets, blurMm } of songs) {
   const play = (switches) => {
-    const steps = [{ at: 0, click: tweed }, ...switches, takeSeat];
-    return record({ steps, ms: 92_000, latencyMs, holds: [400, 400, 80] });
+    const steps = [{ at: 0, click: tweed }, ...switches];
+    const song = { firstBeatMs, landingMs, holds: [400, 400, 80] };
+    return record({ steps, ms: 92_000, latencyMs, song });
   };
 
   test(`the pats of a whole song on ${tweed}, with a delay of ${latencyMs}`, async (song) => {
@@ -67,6 +69,11 @@ for (const { tweed, latencyMs, offsets, blurMm } of songs) {
       assert.equal(byEar.pad, "Hands off");
       assert.deepEqual(byEar.presses, withChalk.presses);
       assert.equal(times.length, 2 * byEar.presses.length);
+    });
+
+    await song.test("are of a song whose ring closes on every beat that's kept", () => {
+      const isOnRing = (time) => byEar.ringClosings.some((it) => Math.abs(it - time) <= 25);
+      assert.deepEqual(byEar.presses.filter((time) => !isOnRing(time)), []);
     });
 
     // The knocks and the pats are both sent early by the delay, so it drops out.

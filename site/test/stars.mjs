@@ -19,16 +19,16 @@ async function starsInEachTheme() {
 const inEachTheme = (stars) => ({ dark: stars, light: stars, neither: stars });
 
 test("tapping every beat on Crotal shows one star as earned, and four as not", async () => {
-  await call("start", "Take your seat", 880);
-  await call("keep", {});
-  assert((await call("measure")) > 50);
+  await call("player.start", "Take your seat", 880);
+  await call("player.keepTime");
+  assert((await call("player.measure")) > 50);
   assert.deepEqual(await starsInEachTheme(), inEachTheme("solid hollow hollow hollow hollow"));
 });
 
 test("following the chalk on the next cloth shows all five as earned", async () => {
-  await call("step", { click: "Waulk another" });
-  await call("start", "Take your seat", 880);
-  await call("keep", { followsChalk: true });
-  assert((await call("measure")) <= 14);
+  await call("player.take", { click: "Waulk another" });
+  await call("player.start", "Take your seat", 880);
+  await call("player.keepTime", { followsChalk: true });
+  assert((await call("player.measure")) <= 14);
   assert.deepEqual(await starsInEachTheme(), inEachTheme("solid solid solid solid solid"));
 });

@@ -69,10 +69,12 @@ function startChromium(profile) {
   return { child, send, events };
 }
 
-// Each tab runs `scripts`, which are files in in_page/, ahead of the page's own.
-export async function openChromium(site, scripts) {
+// Ahead of the page's own script, each tab runs these files from in_page/, and then `script`.
+const standIns = ["clock.js", "dice.js", "device.js", "player.js"];
+
+export async function openChromium(site, script) {
   const read = (name) => readFile(new URL(`../in_page/${name}`, import.meta.url), "utf8");
-  const sources = await Promise.all(scripts.map(read));
+  const sources = await Promise.all([...standIns, script].map(read));
   const server = await serve(site);
   const profile = await mkdtemp(join(tmpdir(), "tweed-"));
   const { child, send, events } = startChromium(profile);

@@ -1,12 +1,12 @@
-// Records the built site's sound in Chromium, by way of studio.js.
+// Records the built site's sound in Chromium, by way of in_page/record.js.
 import { openChromium } from "./chromium.mjs";
 
 const unpacked = (text) => new Float32Array(new Uint8Array(Buffer.from(text, "base64")).buffer);
 
 export async function openRecorder(site) {
-  const { openTab, close } = await openChromium(site, ["studio.js"]);
+  const { openTab, close } = await openChromium(site, "record.js");
 
-  // Each recording has a fresh tab. studio.js says what `take` holds.
+  // Each recording has a fresh tab. record.js says what `take` holds.
   async function record(take) {
     const tab = await openTab();
     const { sides, ...rest } = await tab.call("record", take).finally(tab.close);

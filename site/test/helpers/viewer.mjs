@@ -8,12 +8,14 @@ const media = {
   neither: { "forced-colors": "none" },
 };
 
-// `call` calls a function of player.js or eyes.js.
+// `call` calls a function of in_page/player.js or eyes.js. The screen stands still between calls.
 export async function openViewer(site) {
-  const { openTab, close } = await openChromium(site, ["studio.js", "player.js", "eyes.js"]);
+  const { openTab, close } = await openChromium(site, "eyes.js");
   const { send, call } = await openTab();
   const screen = { width: 1280, height: 800, deviceScaleFactor: 2, mobile: false };
   await send("Emulation.setDeviceMetricsOverride", screen);
+  await call("device.open", 1);
+  await call("player.waitForPage");
 
   async function picture(theme) {
     const features = Object.entries(media[theme]).map(([name, value]) => ({ name, value }));

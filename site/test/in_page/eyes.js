@@ -1,4 +1,4 @@
-// Runs in the page, and reads pictures of it. They're read by brightness alone, with no color.
+// Reads pictures of the page. They're read by brightness alone, with no color.
 const linear = Array.from({ length: 256 }, (_, level) =>
   level <= 10 ? level / 255 / 12.92 : ((level / 255 + 0.055) / 1.055) ** 2.4);
 
