@@ -1,5 +1,6 @@
 // What's beside the table while the song is going.
 import icons { Icon }
+import ../controls
 import ../game
 import ../music/speaker { Speaker }
 import ../music/tune
@@ -93,6 +94,7 @@ view Pad() {
 
   <ThumpArea>
     <button
+      id={controls.pad_id}
       class="plain pad"
       class.tapped={@stroke == :tap}
       class.leaned={@stroke == :lean}
