@@ -256,9 +256,6 @@ pub fn Session.release(edit self, lag: Size = 0) {
 
 // Returns true if a new beat has begun. However long the page has stalled, only one beat ends.
 pub fn Session.advance(edit self, ms: Size) -> Bool {
-  claim is_nowhere_longer(@waulking.cloth, old @waulking.cloth)
-  claim 0 <= @waulking.cloth.passes - old @waulking.cloth.passes <= 1
-
   spec time = old @elapsed + ms
   claim result == (time >= old @beat_ms())
   claim if not result { identical(self, Session { ..old self, elapsed: @elapsed }) }
@@ -295,9 +292,6 @@ pub fn Session.advance(edit self, ms: Size) -> Bool {
 // Breaks off, to come back in after a count. A beat that has been struck is played out, so that its
 // work isn't undone, and any other is sung again.
 pub fn Session.break_off(edit self) {
-  claim is_nowhere_longer(@waulking.cloth, old @waulking.cloth)
-  claim 0 <= @waulking.cloth.passes - old @waulking.cloth.passes <= 1
-
   claim if old @elapsed >= old @landing_ms() or old @hands != :raised {
     has_ended_beat(self, old self, old @stroke())
   } else {

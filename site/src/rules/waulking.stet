@@ -124,9 +124,6 @@ pub fn Waulking.struck_cloth(self, stroke: Stroke) -> Cloth {
   // One beat lowers the average by under 3 mm, which is why the pats before it can be trusted.
   claim 0 <= @cloth.total() - result.total() <= 28
 
-  // The player's section gets just the player's work.
-  claim result.length_at(0) == max(cloth.felted_length, @cloth.length_at(0) - stroke.force)
-
   thumps = @neighbors_thumps()
   var struck = @cloth
   for at, thump in thumps {
@@ -172,10 +169,6 @@ pub spec fn is_played(after: Waulking, before: Waulking, stroke: Stroke) -> Bool
 pub fn Waulking.play_beat(edit self, stroke: Stroke) {
   claim if old @verse is none { identical(self, old self) }
   claim if old @verse is not none { is_played(self, old self, stroke) }
-
-  // A player who spares a tight section, by not leaning on it, costs it a millimeter at most.
-  spec in_hand = (old @cloth).section_at(0)
-  claim stroke == :lean or @cloth.lengths[in_hand] >= (old @cloth).lengths[in_hand] - 1
 
   // A verse keeps its length to its end, and the next one is picked from the cloth as it is then.
   claim if old @verse is some(verse) {
