@@ -1,7 +1,7 @@
 // Trying a cloth again.
 import test_tabs { BrowserTab, css, wait }
 import ./helpers {
-  SilentSpeaker, by_ear_switch, figure, heard, lengths, open_at_first_beat, open_page,
+  SilentSpeaker, by_ear_switch, figure, heard, is_slack, lengths, open_at_first_beat, open_page,
   patted_lengths, play_out, players_pitches, shades, spread, start_song, thump, turn, tweed_button,
 }
 import ./music/speaker { Speaker }
@@ -15,10 +15,6 @@ const same_cloth = "The same cloth again"
 
 fn chalk(tab: BrowserTab) -> List<Text?> {
   List.filled_by(12, n => tab.attribute(css(".mark:nth-of-type({n + 1})"), "y2"))
-}
-
-fn is_slack(tab: BrowserTab, section: Int) -> Bool {
-  tab.count(css(".mark.slack:nth-of-type({section + 1})")) == 1
 }
 
 fn last_try(tab: BrowserTab) -> Text? {

@@ -1,8 +1,35 @@
-// That the page fits the screen.
+// That a first song goes as README.md says, and that the page fits the screen.
 import test_tabs { css, open_tab, wait }
-import ./helpers { SilentSpeaker }
+import ./helpers { SilentSpeaker, is_slack, open_at_first_beat, open_page, sing_out, thump }
 
 with test_tabs, Speaker = SilentSpeaker {}
+
+test "README.md's first song begins as it says" {
+  tab = open_page()
+  tab.click("Take your seat")
+  wait(240ms)
+  for count in 1..=4 {
+    expect tab.texts(css("h2, .pad strong")) == ["Verse 1: 8 lines", "Ready… {count}"]
+    wait(880ms)
+  }
+
+  expect tab.texts(css(".gauge .in-hand")) == ["1"]
+  thump(tab, 80ms)
+  expect tab.is_visible("Tapped") and tab.texts(css(".gauge .in-hand")) == ["2"]
+  thump(tab, 440ms)
+  expect tab.is_visible("Leaned")
+}
+
+test "README.md's advice on the chalk earns five stars, in about a minute and a half" {
+  set_time_limit(120s)
+  tab = open_at_first_beat()
+  began = Clock.now()
+  _ = sing_out(tab, beat => is_slack(tab, (beat.number - 1) % 12))
+  expect 75s <= Clock.now() - began <= 105s
+  expect tab.is_visible("That'll do.")
+  wait(3s)
+  expect tab.name_of(css(".stars")) == "5 out of 5"
+}
 
 test "the table and the pad both fit a phone" {
   tab = open_tab("/")

@@ -75,6 +75,11 @@ pub fn pitch_by_shade(shade: Text?) -> Int {
   16 * ((220.0 * (lightness - 20.0) / 32.0).round().to_int() else panic("it's finite"))
 }
 
+// Whether the chalk mark of this section, counted from 0, stands above the line.
+pub fn is_slack(tab: BrowserTab, section: Int) -> Bool {
+  tab.count(css(".mark.slack:nth-of-type({section + 1})")) == 1
+}
+
 // The length that's written on each section of the "woven" or the "waulked" bolt.
 pub fn lengths(tab: BrowserTab, bolt: Str) -> List<Int> {
   tab.texts(css(".{bolt} .length")).filter_map(text => text.to_int())
